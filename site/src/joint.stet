@@ -1,0 +1,96 @@
+// What each thing that an assembler can do does to the bolts.
+import ./parts { Cover, Part, Position, Thread, Torque }
+
+// A thread is hidden in the housing, so inspecting or brushing it means taking the bolt out. It
+// goes back in finger tight.
+pub type Act = pull(Torque) | inspect | brush
+pub data Step { bolt: Position, act: Act }
+
+pub type Bolt {
+  pub readonly thread: Thread,
+  pub readonly force: Int = 0,
+  // The highest setting at which the wrench has clicked since the bolt was last out, or else 0.
+  pub readonly clicked_at: Int = 0,
+  pub readonly is_inspected: Bool = false,
+}
+  // A bolt can clamp or hang loose, but it can't push the cover away.
+  claim @force >= 0
+  // It never holds more than its best click gave it.
+  claim 0 <= @clicked_at <= parts.highest_torque and @force <= @thread.force_at(@clicked_at)
+
+pub type Joint { pub readonly cover: Cover, pub readonly bolts: List<Bolt> }
+  claim @bolts.size == @cover.bolt_count
+
+pub fn Joint.new(part: Part) -> Joint {
+  claim result.cover == part.cover
+  claim every i, bolt in result.bolts { bolt == Bolt { thread: part.threads[i] } }
+
+  Joint { cover: part.cover, bolts: part.threads.map(thread => Bolt { thread }) }
+}
+
+pub fn Joint.forces(self) -> List<Int> {
+  claim every force in result { force >= 0 }
+
+  @bolts.map(bolt => bolt.force)
+}
+
+// A step for a bolt that this cover doesn't have changes nothing.
+pub fn Joint.after(self, step: Step) -> Joint {
+  claim result.cover == @cover
+
+  if step.bolt >= @bolts.size { return self }
+  match step.act {
+    :pull(torque) => @pulled(step.bolt, torque)
+    :inspect => @refitted(step.bolt, @bolts[step.bolt].thread)
+    :brush => @refitted(step.bolt, :clean)
+  }
+}
+
+// The wrench turns the bolt until it clicks. That squeezes the gasket, so the bolts nearby relax.
+fn Joint.pulled(self, position: Position, torque: Torque) -> Joint {
+  require position < @bolts.size
+  spec before = @bolts[position]
+  spec gained = result.bolts[position].force - before.force
+  claim result.cover == @cover
+  claim result.bolts[position].force == max(before.force, before.thread.force_at(torque))
+
+  // No other bolt gains anything, and one that's next to it loses its share of the gain.
+  claim every i, bolt in @bolts { i == position or result.bolts[i].force <= bolt.force }
+  claim every i, bolt in @bolts {
+    if i == (position + 1) % @bolts.size or position == (i + 1) % @bolts.size {
+      result.bolts[i].force == max(0, bolt.force - gained * @cover.next_percent / 100)
+    }
+  }
+
+  bolt = @bolts[position]
+  gain = max(0, bolt.thread.force_at(torque) - bolt.force)
+  bolts = List.filled_by(@bolts.size, i => {
+    if i == position {
+      Bolt { ..bolt, force: bolt.force + gain, clicked_at: max(bolt.clicked_at, torque) }
+    } else {
+      @bolts[i].relaxed_by(@cover.relaxation(@cover.distance(i, position), gain))
+    }
+  })
+
+  Joint { ..self, bolts }
+}
+
+fn Bolt.relaxed_by(self, loss: Int) -> Bolt {
+  require loss >= 0
+
+  Bolt { ..self, force: max(0, @force - loss) }
+}
+
+// The gasket has bedded in and doesn't spring back, so the other bolts stay as they are.
+fn Joint.refitted(self, position: Position, thread: Thread) -> Joint {
+  require position < @bolts.size
+
+  var bolts = @bolts
+  bolts[position] = Bolt { thread, is_inspected: true }
+  Joint { ..self, bolts }
+}
+
+// Whatever the setting, dirt costs force, though the wrench clicks just the same.
+pub proof fn dirt_absorbs_effort(thread: Thread, torque: Torque) {
+  claim if thread != :clean { thread.force_at(torque) < Thread.clean.force_at(torque) }
+}

@@ -1,0 +1,48 @@
+// The hardware on the bench. Forces are whole newtons and torques are whole newton meters, so that
+// a replay comes out the same on every device.
+
+pub const lowest_torque = 4
+pub const highest_torque = 40
+pub const specified_torque = 24
+pub const most_bolts = 12
+
+pub type Torque = Int where lowest_torque <= it <= highest_torque
+
+// A bolt's place in the ring, clockwise from the top. The page numbers these from 1.
+pub type Position = Int where 0 <= it < most_bolts
+
+// When a bolt gains force, those one and two places away lose these percentages of the gain. The
+// closer the bolts are, the more of the gasket they share.
+pub table Cover | title: Str   | bolt_count: Int | next_percent: Int | second_percent: Int {
+  pump          | "Water pump" | 6               | 20                | 4
+  gearbox       | "Gearbox"    | 8               | 22                | 6
+  axle          | "Rear axle"  | 12              | 24                | 7
+}
+
+// A clean M8 thread has a nut factor of 0.2, which makes 625 N from each newton meter.
+pub table Thread | newtons_per_nm: Int {
+  clean          | 625
+  gritty         | 400
+  rusty          | 325
+}
+
+// A cover as it comes to the bench, with the state of each bolt's thread.
+pub data Part { cover: Cover, threads: List<Thread> } where threads.size == cover.bolt_count
+
+// The force in a bolt at the moment when the wrench clicks.
+pub fn Thread.force_at(self, torque: Int) -> Int { torque * @newtons_per_nm }
+
+// How many places apart two bolts are, going the shorter way round.
+pub fn Cover.distance(self, a: Int, b: Int) -> Int {
+  apart = (a - b).abs()
+  min(apart, @bolt_count - apart)
+}
+
+// What a bolt loses when another, this many places away, gains force.
+pub fn Cover.relaxation(self, distance: Int, gain: Int) -> Int {
+  match distance {
+    1 => gain * @next_percent / 100
+    2 => gain * @second_percent / 100
+    else => 0
+  }
+}
