@@ -1,4 +1,5 @@
-// What each thing that an assembler can do does to the bolts.
+// What each thing that an assembler can do does to the bolts and the gasket.
+import ./gasket { Damage }
 import ./parts { Cover, Part, Position, Thread, Torque }
 
 // A thread is hidden in the housing, so inspecting or brushing it means taking the bolt out. It
@@ -18,14 +19,22 @@ pub type Bolt {
   // It never holds more than its best click gave it.
   claim 0 <= @clicked_at <= parts.highest_torque and @force <= @thread.force_at(@clicked_at)
 
-pub type Joint { pub readonly cover: Cover, pub readonly bolts: List<Bolt> }
-  claim @bolts.size == @cover.bolt_count
+pub type Joint {
+  pub readonly cover: Cover,
+  pub readonly bolts: List<Bolt>,
+  pub readonly damage: List<Damage>,
+}
+  claim @bolts.size == @cover.bolt_count and @damage.size == @cover.bolt_count
 
 pub fn Joint.new(part: Part) -> Joint {
   claim result.cover == part.cover
   claim every i, bolt in result.bolts { bolt == Bolt { thread: part.threads[i] } }
 
-  Joint { cover: part.cover, bolts: part.threads.map(thread => Bolt { thread }) }
+  Joint {
+    cover: part.cover,
+    bolts: part.threads.map(thread => Bolt { thread }),
+    damage: List.filled(part.cover.bolt_count, Damage {}),
+  }
 }
 
 pub fn Joint.forces(self) -> List<Int> {
@@ -37,6 +46,9 @@ pub fn Joint.forces(self) -> List<Int> {
 // A step for a bolt that this cover doesn't have changes nothing.
 pub fn Joint.after(self, step: Step) -> Joint {
   claim result.cover == @cover
+
+  // Nothing mends a gasket.
+  claim every i, damage in @damage { result.damage[i].loss() >= damage.loss() }
 
   if step.bolt >= @bolts.size { return self }
   match step.act {
@@ -72,7 +84,12 @@ fn Joint.pulled(self, position: Position, torque: Torque) -> Joint {
     }
   })
 
-  Joint { ..self, bolts }
+  Joint { ..self, bolts, damage: @damage_after(bolts.map(pulled => pulled.force)) }
+}
+
+fn Joint.damage_after(self, forces: [Int]) -> List<Damage> {
+  before = @forces()
+  List.filled_by(@damage.size, i => @damage[i].after_pull(@cover, i, before, forces))
 }
 
 fn Bolt.relaxed_by(self, loss: Int) -> Bolt {

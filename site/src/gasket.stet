@@ -1,0 +1,50 @@
+// The lasting harm that rough tightening does to a gasket.
+import ./parts { Cover }
+
+// How hard the cover can lean on one edge of an unclamped gasket without harming it.
+const safe_lean = 6500
+
+// A bolt that holds more than this crushes the gasket under it.
+pub const crushing_force = 18_000
+
+// The cosines of 0°, 15° and so on up to 180°, in thousandths.
+const cosines: List<Int> = [1000, 966, 866, 707, 500, 259, 0, -259, -500, -707, -866, -966, -1000]
+
+// A gasket can't lose more force than a bolt can give it.
+const total_loss = 25_000
+pub type Loss = Int where 0 <= it <= total_loss
+
+// The damage under one bolt. A gasket that's been squeezed thin no longer fills the gap, so each
+// kind of damage is measured by the force that it takes from the seal there.
+pub data Damage { pinched: Loss = 0, crushed: Loss = 0 }
+
+pub fn Damage.loss(self) -> Int { max(@pinched, @crushed) }
+
+// How hard the cover leans toward a bolt, which is the force on that side of the ring less the
+// force on the other, with each bolt weighted by its leverage.
+pub fn lean_toward(cover: Cover, forces: [Int], position: Int) -> Int {
+  var lean = 0
+  for i, force in forces {
+    lean += force * cosines[cover.distance(i, position) * 24 / cover.bolt_count]
+  }
+
+  lean / 1000
+}
+
+// The damage under a bolt once a pull has changed the ring's forces from `before` to `after`.
+pub fn Damage.after_pull(self, cover: Cover, position: Int, before: [Int], after: [Int]) -> Damage {
+  claim result.pinched >= @pinched and result.crushed >= @crushed
+
+  Damage {
+    pinched: pinch(cover, position, before, after).clamp(@pinched, total_loss),
+    crushed: ((after[position] - crushing_force) * 4).clamp(@crushed, total_loss),
+  }
+}
+
+// A cover that's held down all round is harder to rock, so it can take more lean.
+fn pinch(cover: Cover, position: Int, before: [Int], after: [Int]) -> Int {
+  lean = lean_toward(cover, after, position)
+  if lean <= lean_toward(cover, before, position) { return 0 }
+  steadying = after.sum() * 2 / (3 * cover.bolt_count)
+  (lean - steadying - safe_lean) * 3 / 4
+}

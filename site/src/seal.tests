@@ -1,0 +1,58 @@
+import ./helpers { clean_part, inspect, joint_after, part_with, passes, pull }
+import ./joint { Step }
+
+const circle: List<Int> = [1, 2, 3, 4, 5, 6, 7, 8]
+const star: List<Int> = [1, 5, 3, 7, 2, 6, 4, 8]
+const gradually: List<Int> = [8, 16, 24, 24, 24]
+
+fn gearbox(steps: [Step]) -> Joint { joint_after(clean_part(:gearbox), steps) }
+
+test "the gasket is pressed under a bolt and on both sides of it" {
+  expect spot_forces(gearbox([pull(1, 8)]))
+    == [3333, 2375, 833, 0, 0, 0, 0, 0, 0, 0, 0, 0, 0, 0, 833, 2375]
+}
+
+test "full torque on the first bolt tips the cover and pinches that edge" {
+  // The lean is 15,000 at bolt 1 and 10,605 beside it. The cover can take 6,500 + 1,250.
+  expect gearbox([pull(1, 24)]).damage.map(it => it.pinched) == [5437, 2141, 0, 0, 0, 0, 0, 2141]
+  expect spot_forces(gearbox([pull(1, 24)]))[..3] == [10_000 - 5437, 7125 - 3789, 2500 - 2141]
+}
+
+test "a gradual crisscross seals and leaves the gasket unharmed" {
+  joint = gearbox(passes(star, gradually))
+  expect is_sealed(joint) and weakest_force(joint) == 13_866
+  expect joint.damage.all(damage => damage.loss() == 0)
+}
+
+test "without a pass to check them, the bolts that were pulled first leak" {
+  expect not is_sealed(gearbox(passes(star, [8, 16, 24])))
+  expect is_sealed(gearbox(passes(star, [8, 16, 24, 24])))
+}
+
+test "no number of clicks mends a pinched gasket" {
+  order = each(circle, star)
+  joint = gearbox(passes(order, List.filled(20, 24)))
+  expect joint.forces().all(force => force > 14_900)
+  expect not is_sealed(joint)
+}
+
+test "no number of clicks makes up for a dirty thread" {
+  joint =
+    joint_after(part_with(:gearbox, 3, :gritty), passes(star, gradually + List.filled(20, 24)))
+  expect not is_sealed(joint)
+}
+
+test "too much torque crushes the gasket" {
+  joint = gearbox(passes(star, gradually + [32, 32]))
+  expect joint.damage[7].crushed == (20_000 - 18_000) * 4
+  expect not is_sealed(joint)
+}
+
+test "a bolt can come out of a finished cover and go back without harm" {
+  joint = gearbox(passes(star, gradually) + [inspect(3), pull(3, 24)] + passes(star, [24]))
+  expect is_sealed(joint) and joint.damage.all(damage => damage.loss() == 0)
+}
+
+test "a spot that's one newton short doesn't hold the test pressure" {
+  expect [0, 6000, 11_999, 12_000, 25_000].map(pressure_held) == [0, 15, 29, 30, 30]
+}
