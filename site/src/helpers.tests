@@ -1,4 +1,5 @@
 // Short ways to set up a job. Bolts are numbered from 1 here, as they are on the page.
+import ./assembly { Assembly }
 import ./joint { Joint, Step }
 import ./parts { Cover, Part, Thread, Torque }
 
@@ -26,4 +27,14 @@ pub fn joint_after(part: Part, steps: [Step]) -> Joint {
   var joint = Joint(part)
   for step in steps { joint = joint.after(step) }
   joint
+}
+
+pub fn assembled(part: Part, steps: [Step]) -> Assembly {
+  assembly.from_record(part, steps) else panic("a step names a bolt that the cover lacks")
+}
+
+// Makes a job out of generated values, by wrapping each step round to a bolt that's there.
+pub fn any_job(cover: Cover, threads: [Thread], steps: [Step]) -> Assembly {
+  part = Part { cover, threads: List.filled_by(cover.bolt_count, i => threads.get(i) else :clean) }
+  assembled(part, steps.map(step => Step { ..step, bolt: step.bolt % cover.bolt_count }))
 }

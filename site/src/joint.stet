@@ -102,9 +102,9 @@ fn Bolt.relaxed_by(self, loss: Int) -> Bolt {
 fn Joint.refitted(self, position: Position, thread: Thread) -> Joint {
   require position < @bolts.size
 
-  var bolts = @bolts
+  var bolts = copy @bolts
   bolts[position] = Bolt { thread, is_inspected: true }
-  Joint { ..self, bolts }
+  Joint { ..copy self, bolts }
 }
 
 // Whatever the setting, dirt costs force, though the wrench clicks just the same.

@@ -1,0 +1,74 @@
+// A cover together with the record of everything that's been done to it.
+import ./joint { Joint, Step }
+import ./parts { Part }
+
+pub type Assembly {
+  pub readonly part: Part,
+  pub readonly steps: List<Step>,
+  pub readonly joint: Joint,
+}
+  // The record is complete. Nothing can change the joint without being written in it.
+  claim @joint == outcome(@part, @steps)
+  claim @joint.cover == @part.cover
+  claim every step in @steps { step.bolt < @part.cover.bolt_count }
+
+// What comes of doing these steps, in order, to a fresh part.
+spec fn outcome(part: Part, steps: [Step]) -> Joint {
+  last = steps.last() else return Joint(part)
+  outcome(part, steps[..steps.size - 1]).after(last)
+}
+
+pub fn Assembly.new(part: Part) -> Assembly {
+  claim result.part == part and result.steps.is_empty()
+
+  Assembly { part, steps: [], joint: Joint(part) }
+}
+
+pub fn Assembly.perform(edit self, step: Step) {
+  require step.bolt < @part.cover.bolt_count
+  claim @part == old @part and @steps == old @steps + [step]
+
+  @joint = @joint.after(step)
+  @steps.push(step)
+}
+
+// Builds a cover from a record, unless the record names a bolt that the cover doesn't have.
+pub fn from_record(part: Part, steps: [Step]) -> Assembly? {
+  claim (result is not none) == every step in steps { step.bolt < part.cover.bolt_count }
+  claim if result is some(built) { built.part == part and built.steps == steps }
+
+  var assembly = Assembly(part)
+  for i, step in steps {
+    invariant assembly.part == part and assembly.steps == steps[..i]
+
+    if step.bolt >= part.cover.bolt_count { return none }
+    assembly.perform(step)
+  }
+
+  assembly
+}
+
+// Replays the record on a fresh part. The result has the joint before any step, and then after
+// each.
+pub fn Assembly.replay(self) -> List<Joint> {
+  claim result.size == @steps.size + 1 and result[@steps.size] == @joint
+  claim every done, joint in result { joint == outcome(@part, @steps[..done]) }
+
+  var joints: List<Joint> = [Joint(@part)]
+  for i, step in @steps {
+    invariant joints.size == i + 1
+    invariant every done, joint in joints { joint == outcome(@part, @steps[..done]) }
+
+    joints.push(joints[i].after(step))
+  }
+
+  joints
+}
+
+pub proof fn the_same_record_gives_the_same_forces(a: Assembly, b: Assembly) {
+  require a.part == b.part and a.steps == b.steps
+  claim a.joint == b.joint
+}
+
+// The wrench clicks at the end of every pull, whether or not the bolt turned.
+pub fn Assembly.click_count(self) -> Int { @steps.count(step => step.act is :pull(_)) }

@@ -1,0 +1,58 @@
+// A record as one short word that's safe in an address, such as "pump.ccgccc.i3-b3-1x24". That's
+// the cover, a letter for each thread, and the steps: inspect bolt 3, brush it, and pull bolt 1 to
+// 24 N·m. No force is ever written down, so whoever reads a record gets the forces by replaying it.
+import ./assembly { Assembly }
+import ./joint { Act, Step }
+import ./parts { Cover, Part, Position, Thread, Torque }
+
+pub fn write(job: Assembly) -> Text {
+  threads = job.part.threads.map(thread => "{letter(thread)}").join("")
+  "{job.part.cover.name}.{threads}.{job.steps.map(write_step).join("-")}"
+}
+
+pub fn read(text: Str) -> Assembly? {
+  [name, letters, words] = text.split('.').list() else return none
+  part = try read_part(name, letters)
+  var steps = List<Step>()
+  if not words.is_empty() {
+    for word in words.split('-') { steps.push(try read_step(word)) }
+  }
+
+  assembly.from_record(part, steps)
+}
+
+table letter(thread: Thread) -> Char {
+  :clean  => 'c'
+  :gritty => 'g'
+  :rusty  => 'r'
+}
+
+fn read_part(name: Str, letters: Str) -> Part? {
+  cover = try Cover.from_name(name)
+  var threads = List<Thread>()
+  for wanted in letters.chars {
+    threads.push(try Thread.all.first_where(thread => letter(thread) == wanted))
+  }
+
+  if threads.size != cover.bolt_count { return none }
+  Part { cover, threads }
+}
+
+fn write_step(step: Step) -> Text {
+  match step.act {
+    :pull(torque) => "{step.bolt + 1}x{torque}"
+    :inspect => "i{step.bolt + 1}"
+    :brush => "b{step.bolt + 1}"
+  }
+}
+
+fn read_step(word: Str) -> Step? {
+  if word.strip_prefix("i") is some(number) { return step_on(number, :inspect) }
+  if word.strip_prefix("b") is some(number) { return step_on(number, :brush) }
+  (number, some(torque)) = word.cut('x') else return none
+  step_on(number, :pull(try Torque.of(try torque.parse_digits(10))))
+}
+
+fn step_on(number: Str, act: Act) -> Step? {
+  Step { bolt: try Position.of((try number.parse_digits(10)) - 1), act }
+}
