@@ -12,12 +12,19 @@ pub type Bolt {
   pub readonly force: Int = 0,
   // The highest setting at which the wrench has clicked since the bolt was last out, or else 0.
   pub readonly clicked_at: Int = 0,
+  // All the force that the wrench has put in since then, which sets how far the head has turned.
+  pub readonly wound: Int = 0,
   pub readonly is_inspected: Bool = false,
 }
   // A bolt can clamp or hang loose, but it can't push the cover away.
   claim @force >= 0
   // It never holds more than its best click gave it.
   claim 0 <= @clicked_at <= parts.highest_torque and @force <= @thread.force_at(@clicked_at)
+
+pub fn Bolt.is_tightened(self) -> Bool { @clicked_at > 0 }
+
+// The head turns one degree for each 100 N.
+pub fn Bolt.degrees_turned(self) -> Int { @wound / 100 }
 
 pub type Joint {
   pub readonly cover: Cover,
@@ -78,7 +85,7 @@ fn Joint.pulled(self, position: Position, torque: Torque) -> Joint {
   gain = max(0, bolt.thread.force_at(torque) - bolt.force)
   bolts = List.filled_by(@bolts.size, i => {
     if i == position {
-      Bolt { ..bolt, force: bolt.force + gain, clicked_at: max(bolt.clicked_at, torque) }
+      bolt.tightened_by(gain, torque)
     } else {
       @bolts[i].relaxed_by(@cover.relaxation(@cover.distance(i, position), gain))
     }
@@ -90,6 +97,12 @@ fn Joint.pulled(self, position: Position, torque: Torque) -> Joint {
 fn Joint.damage_after(self, forces: [Int]) -> List<Damage> {
   before = @forces()
   List.filled_by(@damage.size, i => @damage[i].after_pull(@cover, i, before, forces))
+}
+
+fn Bolt.tightened_by(self, gain: Int, torque: Torque) -> Bolt {
+  require gain == max(0, @thread.force_at(torque) - @force)
+
+  Bolt { ..self, force: @force + gain, clicked_at: max(@clicked_at, torque), wound: @wound + gain }
 }
 
 fn Bolt.relaxed_by(self, loss: Int) -> Bolt {

@@ -1,6 +1,8 @@
 // The hardware on the bench. Forces are whole newtons and torques are whole newton meters, so that
 // a replay comes out the same on every device.
 
+import random
+
 pub const lowest_torque = 4
 pub const highest_torque = 40
 pub const specified_torque = 24
@@ -29,6 +31,17 @@ pub table Thread | newtons_per_nm: Int {
 // A cover as it comes to the bench, with the state of each bolt's thread.
 pub data Part { cover: Cover, threads: List<Thread> } where threads.size == cover.bolt_count
 
+// A part from the supplier, on which a quarter of the threads are dirty.
+pub fn delivered(cover: Cover, seed: Int) -> Part {
+  var threads = List.filled_by(cover.bolt_count, i => {
+    if i >= cover.bolt_count / 4 { Thread.clean } else if i % 2 == 0 { :gritty } else { :rusty }
+  })
+
+  var rng = random.new(seed)
+  rng.shuffle(edit threads)
+  Part { cover, threads }
+}
+
 // The force in a bolt at the moment when the wrench clicks.
 pub fn Thread.force_at(self, torque: Int) -> Int { torque * @newtons_per_nm }
 
@@ -45,4 +58,9 @@ pub fn Cover.relaxation(self, distance: Int, gain: Int) -> Int {
     2 => gain * @second_percent / 100
     else => 0
   }
+}
+
+test "every delivery has some dirty threads" (seed: Int) {
+  expect Cover.all.map(cover => delivered(cover, seed).threads.count(it => it != :clean))
+    == [1, 2, 3]
 }

@@ -1,0 +1,63 @@
+// What's on the bench. Each cover has a job of its own, which this tab keeps through a reload.
+import ./assembly { Assembly }
+import ./joint { Step }
+import ./parts { Cover, Position, Torque }
+import ./record_text
+
+// The latest pull, for as long as it's the last thing that was done.
+pub data Swing { number: Int, bolt: Position, torque: Torque, degrees: Int }
+
+var jobs: List<Assembly> = Cover.all.map(restored_job)
+pub var cover = Cover.from_name(Storage.get(:tab, "cover") else "") else Cover.gearbox
+pub var torque: Torque = Torque.of(saved_number("torque")) else parts.specified_torque
+pub var swing: Swing? = none
+
+pub live job = @jobs[Int(@cover)]
+
+fn saved_number(key: Str) -> Int { (Storage.get(:tab, key) else "").to_int() else 0 }
+
+fn restored_job(wanted: Cover) -> Assembly {
+  saved = record_text.read(Storage.get(:tab, wanted.name) else "")
+  if saved is some(found) and found.part.cover == wanted { found } else { fresh_job(wanted) }
+}
+
+fn fresh_job(wanted: Cover) -> Assembly {
+  Assembly(parts.delivered(wanted, Random.below(1_000_000)))
+}
+
+// If the browser refuses storage, the work still goes on, but a reload loses it.
+fn remember(key: Str, value: Str) { _ = Storage.set(:tab, key, value) }
+
+fn job_changed() {
+  @swing = none
+  remember(@cover.name, record_text.write(@job))
+}
+
+fn perform(step: Step) {
+  @jobs[Int(@cover)].perform(step)
+  job_changed()
+}
+
+pub fn choose_cover(chosen: Cover) {
+  @cover = chosen
+  remember("cover", chosen.name)
+  job_changed()
+}
+
+pub fn take_fresh_part() {
+  @jobs[Int(@cover)] = fresh_job(@cover)
+  job_changed()
+}
+
+// The wrench's scale stops at both ends.
+pub fn set_torque(wanted: Int) {
+  @torque = wanted.clamp(parts.lowest_torque, parts.highest_torque)
+  remember("torque", "{@torque}")
+}
+
+pub fn pull(bolt: Position) {
+  before = @job.joint.bolts[bolt].degrees_turned()
+  perform(Step { bolt, act: :pull(@torque) })
+  degrees = @job.joint.bolts[bolt].degrees_turned() - before
+  @swing = Swing { number: @job.click_count(), bolt, torque: @torque, degrees }
+}

@@ -1,0 +1,18 @@
+// Steps and questions that the page tests share.
+import test_tabs { BrowserTab, css, open_tab }
+
+// Opens the page with this record on the bench, so that a test knows which threads are dirty.
+pub fn open_bench(record: Str) -> BrowserTab {
+  (cover, _) = record.cut('.')
+  tab = open_tab("/")
+  tab.store(:tab, "cover", cover)
+  tab.store(:tab, cover, record)
+  tab.reload()
+  tab
+}
+
+pub fn pull_bolts(tab: BrowserTab, numbers: [Int]) {
+  for number in numbers { tab.click("Pull bolt {number}") }
+}
+
+pub fn commentary(tab: BrowserTab) -> Text { tab.texts(css(".commentary")).join("") }

@@ -1,0 +1,78 @@
+.stage {
+  display: grid;
+  justify-items: center;
+  align-content: space-between;
+  gap: 0.25rem;
+  padding: 0.9rem 1.25rem;
+  overflow: clip;
+  border: 1px solid var(--line);
+  border-radius: 1rem;
+  background:
+    radial-gradient(closest-side at 50% 44%, #ffffff12, transparent),
+    linear-gradient(#ffffff07 1px, transparent 0) 50% / 2rem 2rem,
+    linear-gradient(90deg, #ffffff07 1px, transparent 0) 50% / 2rem 2rem,
+    var(--panel);
+}
+
+.commentary { margin: 0; font-size: 1.05rem; text-align: center }
+
+.plan {
+  position: relative;
+  width: min(100%, max(22rem, 100dvh - 20.5rem));
+
+  svg { display: block; overflow: visible; pointer-events: none }
+}
+
+.bolt {
+  position: absolute;
+  width: 14%;
+  height: 14%;
+  min-height: 0;
+  padding: 0;
+  translate: -50% -50%;
+  border-radius: 50%;
+  background: none;
+  cursor: pointer;
+  touch-action: manipulation;
+
+  &:hover, &:focus-visible { outline: 3px solid var(--amber); outline-offset: -2px }
+}
+
+.click-tag {
+  rect { fill: #11382d; stroke: var(--good); stroke-width: 1.2 }
+  text { fill: #b8f5df; font-size: 15px; font-weight: 700 }
+}
+
+.wrench {
+  opacity: 0;
+  filter: drop-shadow(0 8px 6px #0008);
+  animation: swing var(--pull-time) ease-in-out, linger 1.3s;
+
+  .shaft { fill: #d5dbe1; stroke: #56616d; stroke-width: 1.5 }
+  .ratchet { fill: #2a323b; stroke: #8b96a2; stroke-width: 3 }
+  .collar { fill: #20262d }
+  .grip { fill: var(--amber) }
+  .knurl { stroke: #0004; stroke-width: 4; stroke-linecap: round }
+}
+
+.click-ring, .click-word { opacity: 0; animation: pop 0.7s var(--pull-time) ease-out }
+.click-ring { fill: none; stroke: var(--amber); stroke-width: 5 }
+
+.click-word {
+  fill: #fff;
+  stroke: var(--night);
+  stroke-width: 6;
+  paint-order: stroke;
+  font-size: 24px;
+  font-weight: 800;
+  font-style: italic;
+}
+
+@keyframes swing { from { rotate: var(--swing) } }
+@keyframes linger { 0%, 70% { opacity: 1 } }
+@keyframes pop { 0%, 45% { opacity: 1 } to { scale: 1.45 } }
+
+@media (width < 52rem) {
+  .stage { padding: 0.75rem 0.5rem }
+  .commentary { min-height: 2lh; font-size: 0.95rem }
+}

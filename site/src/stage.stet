@@ -1,0 +1,80 @@
+// The middle of the bench, where the bolts are pulled.
+import ./bench { Swing }
+import ./casting { Casting }
+import ./joint { Bolt }
+import ./parts { Cover, Position }
+import ./ring
+
+pub view Stage() {
+  live joint = bench.job.joint
+
+  <section class="stage" aria-label="The cover">
+    <p class="commentary" role="status">{commentary(bench.swing)}</p>
+    <div class="plan" key={bench.cover.name}>
+      <svg viewBox={ring.view_box} aria-hidden="true">
+        <Casting joint={@joint}/>
+        for position, bolt in @joint.bolts key position {
+          if bolt.is_tightened() {
+            <ClickTag cover={@joint.cover} position={position} bolt={bolt}/>
+          }
+        }
+        if bench.swing is some(swing) {
+          <Wrench key={swing.number} cover={@joint.cover} swing={swing}/>
+        }
+      </svg>
+      for position in 0..@joint.cover.bolt_count {
+        <BoltButton cover={@joint.cover} position={position}/>
+      }
+    </div>
+  </section>
+}
+
+fn commentary(latest: Swing?) -> Text {
+  swing = latest else return "Press a bolt to pull it until the wrench clicks."
+  if swing.degrees == 0 {
+    "Bolt {swing.bolt + 1} clicked at {swing.torque} N·m without turning."
+  } else {
+    "Bolt {swing.bolt + 1} turned {swing.degrees}° and clicked at {swing.torque} N·m."
+  }
+}
+
+view BoltButton(cover: Cover, position: Position) {
+  live point = ring.bolt_point(cover, position)
+
+  <button
+    class="bolt plain"
+    aria-label="Pull bolt {position + 1}"
+    style.left="{ring.percent(@point.x)}%"
+    style.top="{ring.percent(@point.y)}%"
+    on.click={bench.pull(position)}
+  ></button>
+}
+
+// All that an assembler knows of a bolt is the setting at which it clicked.
+view ClickTag(cover: Cover, position: Int, bolt: Bolt) {
+  <g
+    class="click-tag"
+    transform="translate({ring.bolt_point(cover, position, radius: 272.0).pair()})"
+  >
+    <rect x="-27" y="-13" width="54" height="26" rx="13"/>
+    <text>"✓ {bolt.clicked_at}"</text>
+  </g>
+}
+
+// The wrench swings through the angle that the bolt turned, and ends up over the cover.
+view Wrench(cover: Cover, swing: Swing) {
+  <g transform="translate({ring.bolt_point(cover, swing.bolt).pair()})">
+    <g transform="rotate({ring.bolt_angle(cover, swing.bolt) + 115.0})">
+      <g class="wrench" style.--swing="{-swing.degrees}deg">
+        <rect class="shaft" x="20" y="-9" width="170" height="18" rx="4"/>
+        <circle class="shaft" r="31"/>
+        <circle class="ratchet" r="19"/>
+        <rect class="collar" x="150" y="-13" width="46" height="26" rx="4"/>
+        <rect class="grip" x="192" y="-16" width="104" height="32" rx="13"/>
+        <path class="knurl" d="M 214 -11 v 22 m 15 0 v -22 m 15 0 v 22 m 15 0 v -22 m 15 0 v 22"/>
+      </g>
+    </g>
+    <circle class="click-ring" r="34"/>
+    <text class="click-word" y="-52">"click"</text>
+  </g>
+}

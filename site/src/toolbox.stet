@@ -1,0 +1,67 @@
+// The controls beside the cover.
+import icons { Icon }
+import widgets/dialog
+import ./bench
+import ./parts
+
+const presets: List<Int> = [8, 16, 24]
+
+pub view Toolbox() {
+  <aside class="toolbox" aria-label="Tools">
+    <WorkOrder/>
+    <WrenchSetting/>
+    <button class="ghost" on.click={await start_over()}>
+      <Icon name={icons.rotate_ccw}/>
+      "Take a fresh part"
+    </button>
+  </aside>
+}
+
+view WorkOrder() {
+  <section class="work-order">
+    <h2>"Work order"</h2>
+    <p>
+      "Tighten all {bench.cover.bolt_count} bolts to "
+      <strong>"{parts.specified_torque} N·m"</strong>
+      ", in any order and as many passes as you like. The cover mustn't leak."
+    </p>
+  </section>
+}
+
+view WrenchSetting() {
+  <section class="setting">
+    <h2>"Set the wrench, and pull"</h2>
+    <div class="row">
+      <output for="torque">"{bench.torque}" <small>" N·m"</small></output>
+      <div class="segmented end" role="group" aria-label="Usual settings">
+        for preset in presets {
+          <button
+            aria-label="{preset} N·m"
+            aria-pressed={bench.torque == preset}
+            on.click={bench.set_torque(preset)}
+          >
+            "{preset}"
+          </button>
+        }
+      </div>
+    </div>
+    <input
+      id="torque"
+      type="range"
+      aria-label="Torque"
+      min={parts.lowest_torque}
+      max={parts.highest_torque}
+      value={bench.torque}
+      on.input={bench.set_torque(value)}
+    />
+  </section>
+}
+
+fn start_over() {
+  if bench.job.click_count() > 0 {
+    detail = "The cover on the bench will be scrapped."
+    if not await dialog.confirm("Take a fresh part?", detail: detail, accept: "Scrap it") { return }
+  }
+
+  bench.take_fresh_part()
+}
