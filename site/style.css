@@ -10,6 +10,7 @@
   --good: #3fd6a6;
   --bad: #ff6b57;
   --gasket: #3b82d9;
+  --dirt: #8a5226;
   --pull-time: 0.4s;
 
   background: var(--night);
@@ -32,8 +33,7 @@ svg text { text-anchor: middle; dominant-baseline: central; font-variant-numeric
   p { margin: 0; font-size: 1.05rem; color: var(--amber) }
 }
 
-[role="tab"] { align-items: baseline }
-[role="tab"] small { color: var(--muted-foreground); font-weight: 400 }
+[role="tab"] small { display: inline; color: var(--muted-foreground); font-weight: 400 }
 [role="tabpanel"] { padding-top: 0.8rem }
 
 .bench { display: grid; grid-template-columns: minmax(0, 1fr) 23rem; gap: 0.8rem }

@@ -31,7 +31,9 @@ view Bench() {
       selected={bench.cover}
       on.select={bench.choose_cover(value)}
     >
-      view label(cover) { "{cover.title} " <small>"{cover.bolt_count} bolts"</small> }
+      view label(cover) {
+        <span>"{cover.title} " <small>"{cover.bolt_count} bolts"</small></span>
+      }
     </tabs.Tabs>
     <tabs.Panel id="covers">
       <div class="bench"><Stage/><Toolbox/></div>

@@ -1,16 +1,17 @@
 // What's on the bench. Each cover has a job of its own, which this tab keeps through a reload.
 import ./assembly { Assembly }
-import ./joint { Step }
+import ./joint { Joint, Step }
 import ./parts { Cover, Position, Torque }
 import ./record_text
 
 // The latest pull, for as long as it's the last thing that was done.
-pub data Swing { number: Int, bolt: Position, torque: Torque, degrees: Int }
+pub data Swing { number: Int, bolt: Position, torque: Torque, degrees: Int, before: Joint }
 
 var jobs: List<Assembly> = Cover.all.map(restored_job)
 pub var cover = Cover.from_name(Storage.get(:tab, "cover") else "") else Cover.gearbox
 pub var torque: Torque = Torque.of(saved_number("torque")) else parts.specified_torque
 pub var swing: Swing? = none
+pub var shows_forces = false
 
 pub live job = @jobs[Int(@cover)]
 
@@ -55,9 +56,11 @@ pub fn set_torque(wanted: Int) {
   remember("torque", "{@torque}")
 }
 
+pub fn show_forces(is_on: Bool) { @shows_forces = is_on }
+
 pub fn pull(bolt: Position) {
-  before = @job.joint.bolts[bolt].degrees_turned()
+  before = copy @job.joint
   perform(Step { bolt, act: :pull(@torque) })
-  degrees = @job.joint.bolts[bolt].degrees_turned() - before
-  @swing = Swing { number: @job.click_count(), bolt, torque: @torque, degrees }
+  degrees = @job.joint.bolts[bolt].degrees_turned() - before.bolts[bolt].degrees_turned()
+  @swing = Swing { number: @job.click_count(), bolt, torque: @torque, degrees, before }
 }

@@ -14,3 +14,7 @@
   circle { fill: #ffffff14; stroke: #ffffff2b }
   line { stroke: var(--amber); stroke-width: 4.5; stroke-linecap: round }
 }
+
+.vial { fill: #a9d94a; stroke: #27313c; stroke-width: 6 }
+.bubble { fill: #f6ffdc; stroke: #5f8a17; stroke-width: 1.5; transition: var(--pull-time) ease-in-out }
+.sight { fill: none; stroke: #27313c; stroke-width: 1.5 }

@@ -73,3 +73,26 @@ view BoltHead(bolt: Bolt) {
     <line y2="-23"/>
   </g>
 }
+
+// A spirit level on the boss. Its bubble runs to the high side of a cover that's tipped.
+pub view Level(joint: Joint) {
+  live bubble = bubble_point(joint)
+
+  <circle class="vial" r="46"/>
+  <circle class="bubble" r="11" cx={@bubble.x.to_int_clamped()} cy={@bubble.y.to_int_clamped()}/>
+  <path class="sight" d="M -46 0 h 22 M 46 0 h -22 M 0 -46 v 22 M 0 46 v -22"/>
+  <circle class="sight" r="24"/>
+}
+
+fn bubble_point(joint: Joint) -> ring.Point {
+  var x = 0.0, y = 0.0
+  for position, bolt in joint.bolts {
+    moment = ring.bolt_point(joint.cover, position, radius: F64(bolt.force))
+    x += moment.x
+    y += moment.y
+  }
+
+  // The bubble slows as it nears the wall of the vial.
+  scale = -34.0 / (x.hypot(y) + 10_000.0)
+  ring.Point { x: x * scale, y: y * scale }
+}

@@ -6,6 +6,7 @@ import random
 pub const lowest_torque = 4
 pub const highest_torque = 40
 pub const specified_torque = 24
+pub const specified_force = Thread.clean.force_at(specified_torque)
 pub const most_bolts = 12
 
 pub type Torque = Int where lowest_torque <= it <= highest_torque
@@ -44,6 +45,14 @@ pub fn delivered(cover: Cover, seed: Int) -> Part {
 
 // The force in a bolt at the moment when the wrench clicks.
 pub fn Thread.force_at(self, torque: Int) -> Int { torque * @newtons_per_nm }
+
+pub fn Cover.next(self, position: Int) -> Int {
+  if position == @bolt_count - 1 { 0 } else { position + 1 }
+}
+
+pub fn Cover.previous(self, position: Int) -> Int {
+  if position == 0 { @bolt_count - 1 } else { position - 1 }
+}
 
 // How many places apart two bolts are, going the shorter way round.
 pub fn Cover.distance(self, a: Int, b: Int) -> Int {

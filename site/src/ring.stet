@@ -21,6 +21,15 @@ pub fn bolt_point(cover: Cover, position: Int, radius: F64 = bolt_radius) -> Poi
   point_at(bolt_angle(cover, position), radius)
 }
 
+// The gasket has two spots for each bolt, as in seal.spot_forces.
+pub fn spot_angle(cover: Cover, spot: Int) -> F64 { bolt_angle(cover, spot) / 2.0 }
+
+pub fn arc(middle: F64, degrees: F64, radius: F64) -> Text {
+  start = point_at(middle - degrees / 2.0, radius)
+  end = point_at(middle + degrees / 2.0, radius)
+  "M {start.pair()} A {radius} {radius} 0 0 1 {end.pair()}"
+}
+
 // How far across or down the picture a coordinate is, for HTML that's laid over it.
 pub fn percent(coordinate: F64) -> F64 { (coordinate + 300.0) / 6.0 }
 

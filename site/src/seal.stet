@@ -17,23 +17,27 @@ pub fn spot_forces(joint: Joint) -> List<Int> {
 }
 
 fn force_at(joint: Joint, spot: Int) -> Int {
-  max(0, if spot % 2 == 0 { under(joint, spot / 2) } else { beyond(joint, spot / 2) })
+  clamping = if spot % 2 == 0 { under(joint, spot / 2) } else { beyond(joint, spot / 2) }
+  max(0, clamping - loss_at(joint, spot))
+}
+
+// The force that damage to the gasket takes from a spot.
+pub fn loss_at(joint: Joint, spot: Int) -> Int {
+  here = joint.damage[spot / 2].loss()
+  if spot % 2 == 0 { return here }
+  (here + joint.damage[joint.cover.next(spot / 2)].loss()) / 2
 }
 
 // The cover spreads a little of each bolt's force to its neighbors.
 fn under(joint: Joint, position: Int) -> Int {
-  count = joint.bolts.size
-  previous = joint.bolts[if position == 0 { count - 1 } else { position - 1 }]
-  next = joint.bolts[if position == count - 1 { 0 } else { position + 1 }]
+  previous = joint.bolts[joint.cover.previous(position)]
+  next = joint.bolts[joint.cover.next(position)]
   (previous.force + 4 * joint.bolts[position].force + next.force) / 6
-    - joint.damage[position].loss()
 }
 
 // The cover bows between two bolts, so it presses there with only 95% of their average.
 fn beyond(joint: Joint, position: Int) -> Int {
-  next = if position == joint.bolts.size - 1 { 0 } else { position + 1 }
-  (joint.bolts[position].force + joint.bolts[next].force) * 95 / 200
-    - (joint.damage[position].loss() + joint.damage[next].loss()) / 2
+  (joint.bolts[position].force + joint.bolts[joint.cover.next(position)].force) * 95 / 200
 }
 
 pub fn is_sealed(joint: Joint) -> Bool {

@@ -14,7 +14,12 @@
     var(--panel);
 }
 
-.commentary { margin: 0; font-size: 1.05rem; text-align: center }
+header { display: flex; align-items: start; justify-content: space-between; gap: 1rem; width: 100% }
+label { flex: none }
+.commentary { margin: 0; font-size: 1.1rem }
+
+/* The legend keeps its place while it's hidden, so that the cover doesn't jump. */
+.key:not(.is-on) { visibility: hidden }
 
 .plan {
   position: relative;

@@ -1,32 +1,53 @@
 // The middle of the bench, where the bolts are pulled.
 import ./bench { Swing }
-import ./casting { Casting }
-import ./joint { Bolt }
+import ./casting { Casting, Level }
+import ./edge_view { EdgeView }
+import ./joint { Bolt, Joint }
 import ./parts { Cover, Position }
 import ./ring
+import ./units
+import ./x_ray { XRay }
 
 pub view Stage() {
-  live joint = bench.job.joint
-
   <section class="stage" aria-label="The cover">
-    <p class="commentary" role="status">{commentary(bench.swing)}</p>
-    <div class="plan" key={bench.cover.name}>
-      <svg viewBox={ring.view_box} aria-hidden="true">
-        <Casting joint={@joint}/>
-        for position, bolt in @joint.bolts key position {
-          if bolt.is_tightened() {
-            <ClickTag cover={@joint.cover} position={position} bolt={bolt}/>
-          }
-        }
-        if bench.swing is some(swing) {
-          <Wrench key={swing.number} cover={@joint.cover} swing={swing}/>
-        }
-      </svg>
-      for position in 0..@joint.cover.bolt_count {
-        <BoltButton cover={@joint.cover} position={position}/>
-      }
-    </div>
+    <header>
+      <p class="commentary" role="status">{commentary(bench.swing)}</p>
+      <label>
+        <input
+          type="checkbox"
+          role="switch"
+          checked={bench.shows_forces}
+          on.change={bench.show_forces(checked)}
+        />
+        "X-ray"
+      </label>
+    </header>
+    <Plan key={bench.cover.name} joint={bench.job.joint}/>
+    <div class="key" class.is-on={bench.shows_forces}><x_ray.Legend/></div>
+    <EdgeView joint={bench.job.joint}/>
   </section>
+}
+
+view Plan(joint: Joint) {
+  <div class="plan">
+    <svg viewBox={ring.view_box} aria-hidden="true">
+      if bench.shows_forces {
+        <XRay joint={joint} before={bench.swing?.before else joint}/>
+      } else {
+        <Casting joint={joint}/>
+        for position, bolt in joint.bolts if bolt.is_tightened() key position {
+          <ClickTag cover={joint.cover} position={position} bolt={bolt}/>
+        }
+      }
+      <Level joint={joint}/>
+      if bench.swing is some(swing) {
+        <Wrench key={swing.number} cover={joint.cover} swing={swing}/>
+      }
+    </svg>
+    for position, bolt in joint.bolts key position {
+      <BoltButton cover={joint.cover} position={position} bolt={bolt}/>
+    }
+  </div>
 }
 
 fn commentary(latest: Swing?) -> Text {
@@ -38,16 +59,23 @@ fn commentary(latest: Swing?) -> Text {
   }
 }
 
-view BoltButton(cover: Cover, position: Position) {
+view BoltButton(cover: Cover, position: Position, bolt: Bolt) {
   live point = ring.bolt_point(cover, position)
 
   <button
     class="bolt plain"
     aria-label="Pull bolt {position + 1}"
+    aria-description={describe(bolt, bench.shows_forces)}
     style.left="{ring.percent(@point.x)}%"
     style.top="{ring.percent(@point.y)}%"
     on.click={bench.pull(position)}
   ></button>
+}
+
+// What the picture says about a bolt, for someone who can't see it.
+fn describe(bolt: Bolt, shows_forces: Bool) -> Text {
+  if shows_forces { return "{units.kilonewtons(bolt.force)} kN" }
+  if bolt.is_tightened() { "Clicked at {bolt.clicked_at} N·m" } else { "Finger tight" }
 }
 
 // All that an assembler knows of a bolt is the setting at which it clicked.

@@ -1,0 +1,48 @@
+import test_tabs { BrowserTab, css }
+import ./page_helpers { open_bench, pull_bolts }
+
+with test_tabs
+
+test "the forces are hidden until the X-ray shows what each pull gives and takes" {
+  tab = open_bench("pump.ccgccc.")
+  pull_bolts(tab, [1])
+  expect tab.count(css(".force")) == 0
+  tab.click("X-ray")
+  pull_bolts(tab, [2, 3])
+  expect tab.texts(css(".force")) == ["11.6", "13.0", "9.6", "0.0", "0.0", "0.0"]
+  expect tab.texts(css(".change")) == ["−0.3", "−1.9", "+9.6"]
+  expect tab.count(css(".dial.dirty")) == 1
+  expect tab.attribute(css(".bolt:first-of-type"), "aria-description") == "11.6 kN"
+}
+
+test "the X-ray marks where the gasket is pinched" {
+  tab = open_bench("gearbox.cccccccc.1x24")
+  tab.click("X-ray")
+  expect tab.count(css(".scar")) == 3 and tab.count(css(".spot.holds")) == 0
+}
+
+fn gasket_outline(tab: BrowserTab) -> Text { tab.attribute(css("path.gasket"), "d") else "" }
+
+test "the gasket is squeezed under the bolt that's pulled, and not across from it" {
+  tab = open_bench("pump.cccccc.")
+  expect gasket_outline(tab).starts_with("M 0 38.0 L 60 38.0 L 120 38.0")
+
+  // Under bolt 1 there's 3,333 N, which takes a quarter off the gasket's 34 units.
+  tab.click("8 N·m")
+  pull_bolts(tab, [1])
+  expect gasket_outline(tab).starts_with("M 0 44.5 L 60 46.5 L 120 44.5")
+  expect gasket_outline(tab).contains("L 420 38.0")
+}
+
+fn bubble(tab: BrowserTab) -> (Text?, Text?) {
+  (tab.attribute(css(".bubble"), "cx"), tab.attribute(css(".bubble"), "cy"))
+}
+
+test "the bubble runs away from the low side, and comes back when the cover is level" {
+  tab = open_bench("gearbox.cccccccc.3x24")
+  expect bubble(tab) == ("-20", "0")
+  pull_bolts(tab, [7])
+  expect bubble(tab) == ("0", "0")
+  pull_bolts(tab, [1])
+  expect bubble(tab) == ("0", "20")
+}

@@ -1,0 +1,56 @@
+.plate { fill: #0b1a2b; stroke: #2c5480; stroke-width: 2 }
+.groove { fill: none; stroke: #1b3450 }
+
+.spot {
+  fill: none;
+  stroke: var(--bad);
+  transition: var(--pull-time) ease-in-out;
+  transition-property: stroke, stroke-width;
+
+  &.holds { stroke: var(--good) }
+}
+
+.scar { stroke: #fff; stroke-width: 4; stroke-linecap: round; filter: drop-shadow(0 0 2px #000) }
+.position { fill: #9db9d8; font-size: 22px; font-weight: 700 }
+.dial { fill: #0e141b; stroke: #1b3450; stroke-width: 8 }
+.dial.dirty { fill: var(--dirt) }
+
+.needle {
+  fill: none;
+  stroke: #8fc4ff;
+  stroke-width: 8;
+  stroke-dasharray: 100;
+  transition: stroke-dashoffset var(--pull-time) ease-in-out;
+}
+
+.force { fill: #fff; font-size: 24px; font-weight: 700 }
+
+.change {
+  fill: var(--amber);
+  stroke: var(--panel);
+  stroke-width: 7;
+  paint-order: stroke;
+  font-size: 22px;
+  font-weight: 800;
+
+  &.loss { fill: var(--bad) }
+}
+
+.legend {
+  display: flex;
+  flex-wrap: wrap;
+  justify-content: center;
+  gap: 0.1rem 1rem;
+  margin: 0;
+  padding: 0;
+  list-style: none;
+  font-size: 0.8rem;
+  color: var(--muted-foreground);
+
+  li { margin: 0 }
+  li::before { margin-right: 0.3em }
+  .holds::before { content: "■"; color: var(--good) }
+  .open::before { content: "■"; color: var(--bad) }
+  .scarred::before { content: "✕"; color: #fff }
+  .dirty::before { content: "●"; color: var(--dirt) }
+}
