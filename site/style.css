@@ -16,6 +16,7 @@
   background: var(--night);
 }
 
+dialog { background: var(--panel) }
 body { background: var(--night) }
 svg text { text-anchor: middle; dominant-baseline: central; font-variant-numeric: tabular-nums }
 

@@ -58,6 +58,10 @@ pub fn set_torque(wanted: Int) {
 
 pub fn show_forces(is_on: Bool) { @shows_forces = is_on }
 
+pub fn inspect(bolt: Position) { perform(Step { bolt, act: :inspect }) }
+
+pub fn brush(bolt: Position) { perform(Step { bolt, act: :brush }) }
+
 pub fn pull(bolt: Position) {
   before = copy @job.joint
   perform(Step { bolt, act: :pull(@torque) })

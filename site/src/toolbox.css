@@ -1,4 +1,4 @@
-.toolbox { display: flex; flex-direction: column; gap: 0.6rem; counter-reset: step }
+.toolbox { display: flex; flex-direction: column; gap: 0.6rem }
 
 section {
   display: grid;
@@ -9,6 +9,7 @@ section {
   background: var(--panel);
 }
 
+section.row { display: flex }
 h2 { margin: 0; font-size: 1rem }
 p { margin: 0 }
 

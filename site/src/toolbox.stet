@@ -2,6 +2,7 @@
 import icons { Icon }
 import widgets/dialog
 import ./bench
+import ./inspector { Inspector }
 import ./parts
 
 const presets: List<Int> = [8, 16, 24]
@@ -9,6 +10,7 @@ const presets: List<Int> = [8, 16, 24]
 pub view Toolbox() {
   <aside class="toolbox" aria-label="Tools">
     <WorkOrder/>
+    <Inspection/>
     <WrenchSetting/>
     <button class="ghost" on.click={await start_over()}>
       <Icon name={icons.rotate_ccw}/>
@@ -26,6 +28,17 @@ view WorkOrder() {
       ", in any order and as many passes as you like. The cover mustn't leak."
     </p>
   </section>
+}
+
+view Inspection() {
+  var is_open = false
+  live inspected = bench.job.joint.bolts.count(bolt => bolt.is_inspected)
+
+  <section class="row">
+    <button on.click={@is_open = true}><Icon name={icons.search}/>"Inspect the threads"</button>
+    <p class="muted end">"{@inspected} of {bench.cover.bolt_count} inspected"</p>
+  </section>
+  if @is_open { <Inspector on.close={@is_open = false}/> }
 }
 
 view WrenchSetting() {
