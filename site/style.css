@@ -19,6 +19,8 @@
 dialog { background: var(--panel) }
 body { background: var(--night) }
 svg text { text-anchor: middle; dominant-baseline: central; font-variant-numeric: tabular-nums }
+.good { color: var(--good) }
+.bad { color: var(--bad) }
 
 .page { max-width: 84rem; margin-inline: auto; padding: 0 1.25rem 1.25rem; background: none }
 

@@ -16,3 +16,8 @@ pub fn pull_bolts(tab: BrowserTab, numbers: [Int]) {
 }
 
 pub fn commentary(tab: BrowserTab) -> Text { tab.texts(css(".commentary")).join("") }
+
+// The steps for one pass through the bolts at each torque, as they're written in a record.
+pub fn written_passes(numbers: [Int], torques: [Int]) -> Text {
+  torques.flat_map(torque => numbers.map(number => "{number}x{torque}")).join("-")
+}

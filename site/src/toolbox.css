@@ -9,7 +9,7 @@ section {
   background: var(--panel);
 }
 
-section.row { display: flex }
+section.row { display: flex; justify-content: space-between }
 h2 { margin: 0; font-size: 1rem }
 p { margin: 0 }
 
@@ -22,6 +22,9 @@ p { margin: 0 }
   h2 { font-size: 0.75rem; letter-spacing: 0.1em; text-transform: uppercase; color: #6d6138 }
   strong { white-space: nowrap }
 }
+
+.record { display: flex; flex: 1; flex-direction: column }
+.large { min-height: 3rem; font-size: 1.05rem }
 
 output { font-size: 2rem; font-weight: 700; line-height: 1; font-variant-numeric: tabular-nums }
 output small { display: inline; font-size: 1rem; font-weight: 400; color: var(--muted-foreground) }

@@ -3,7 +3,9 @@ import icons { Icon }
 import widgets/dialog
 import ./bench
 import ./inspector { Inspector }
+import ./leak_test { LeakTest }
 import ./parts
+import ./pull_list { PullList }
 
 const presets: List<Int> = [8, 16, 24]
 
@@ -12,6 +14,8 @@ pub view Toolbox() {
     <WorkOrder/>
     <Inspection/>
     <WrenchSetting/>
+    <Record/>
+    <Testing/>
     <button class="ghost" on.click={await start_over()}>
       <Icon name={icons.rotate_ccw}/>
       "Take a fresh part"
@@ -36,7 +40,7 @@ view Inspection() {
 
   <section class="row">
     <button on.click={@is_open = true}><Icon name={icons.search}/>"Inspect the threads"</button>
-    <p class="muted end">"{@inspected} of {bench.cover.bolt_count} inspected"</p>
+    <p class="muted">"{@inspected} of {bench.cover.bolt_count} inspected"</p>
   </section>
   if @is_open { <Inspector on.close={@is_open = false}/> }
 }
@@ -68,6 +72,30 @@ view WrenchSetting() {
       on.input={bench.set_torque(value)}
     />
   </section>
+}
+
+view Record() {
+  <section class="record">
+    <div class="row">
+      <h2>"The record"</h2>
+      <p class="muted end">{bench.job.click_count().with_noun("click", "clicks")}</p>
+    </div>
+    if bench.job.steps.is_empty() {
+      <p class="muted">"Every pull is written here, so that it can be replayed."</p>
+    } else {
+      <PullList steps={bench.job.steps}/>
+    }
+  </section>
+}
+
+view Testing() {
+  var is_open = false
+
+  <button class="primary large" on.click={@is_open = true}>
+    <Icon name={icons.droplets}/>
+    "Run the leak test"
+  </button>
+  if @is_open { <LeakTest job={bench.job} on.close={@is_open = false}/> }
 }
 
 fn start_over() {
