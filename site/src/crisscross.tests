@@ -1,0 +1,19 @@
+import ./helpers { any_job }
+import ./parts { Thread }
+import ./seal
+
+test "the order has every bolt once, in pairs that face each other" {
+  cover = each(Cover.pump, Cover.gearbox, Cover.axle)
+  expect order(cover).sorted() == List.filled_by(cover.bolt_count, i => i)
+  expect order(cover).chunks(2).all(pair => pair[1] - pair[0] == cover.bolt_count / 2)
+}
+
+test "the crisscross seals any part, evenly and without harm" (
+  cover: Cover,
+  threads: List<Thread>,
+) {
+  joint = assemble(any_job(cover, threads, []).part).joint
+  expect seal.is_sealed(joint)
+  expect joint.forces().all(force => 13_500 <= force <= 15_000)
+  expect joint.damage.all(damage => damage.loss() == 0)
+}

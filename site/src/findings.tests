@@ -1,0 +1,55 @@
+import ./crisscross
+import ./helpers { any_job, clean_part, joint_after, part_with, passes, pull }
+import ./joint { Step }
+import ./parts { Cover }
+
+const star: List<Int> = [1, 4, 2, 5, 3, 6]
+
+fn details(joint: Joint) -> List<Text> { findings(joint).map(finding => finding.detail) }
+
+test "the ledger splits a shortfall between the thread and the neighbors" {
+  joint = joint_after(part_with(:pump, 1, :rusty), [pull(1, 24), pull(2, 24)])
+  expect ledger(joint.bolts[0])
+    == Ledger { promised: 15_000, absorbed: 7200, relaxed: 3000, actual: 4800 }
+}
+
+test "there's nothing to say against the crisscross" {
+  part = part_with(each(Cover.pump, Cover.gearbox, Cover.axle), 2, :rusty)
+  expect findings(crisscross.assemble(part).joint).is_empty()
+}
+
+test "a dirty thread is blamed, and nothing else" {
+  joint = joint_after(part_with(:pump, 3, :gritty), passes(star, [8, 16, 24, 24, 24]))
+  expect details(joint) == [
+    "The wrench clicked as usual at bolt 3, but friction absorbed 5.4 kN of the clamping force.",
+  ]
+}
+
+test "bolts that were missed are told from those that were left low" {
+  expect details(joint_after(clean_part(:pump), [pull(1, 8), pull(4, 8)])) == [
+    "Nothing was clamping at bolts 2, 3, 5 and 6.",
+    "The wrench never got to 24 N·m at bolts 1 and 4.",
+  ]
+}
+
+test "one hard pass is blamed for pinching and for relaxing" {
+  // Bolt 1 leans with 15,000 where 6,500 + 1,666 is safe, and loses 20% twice and 4% twice.
+  // Bolt 3 loses nothing, since the only pull after it is straight across.
+  expect details(joint_after(clean_part(:pump), passes(star, [24]))) == [
+    "The cover tipped and squeezed the gasket thin at bolts 1 and 2. "
+      + "That took up to 5.1 kN from the seal for good.",
+    "After the click, bolts 1, 2, 4 and 5 lost up to 7.2 kN as the bolts nearby were pulled.",
+  ]
+}
+
+test "a crushed gasket is blamed on the bolt that crushed it" {
+  joint = joint_after(clean_part(:pump), passes(star, [8, 16, 24, 24, 24]) + [pull(6, 32)])
+  expect details(joint)
+    == ["Over 18.0 kN flattened the gasket at bolt 6. That took 8.0 kN from the seal for good."]
+}
+
+test "a leak always gets a finding" (cover: Cover, threads: List<Thread>, steps: List<Step>) {
+  finished = crisscross.assemble(any_job(cover, threads, []).part)
+  joint = any_job(cover, threads, finished.steps + steps).joint
+  expect seal.is_sealed(joint) or not findings(joint).is_empty()
+}
