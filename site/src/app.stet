@@ -1,15 +1,21 @@
 // A bench on which to tighten a bolted cover, and find out why it leaks.
+import router
 import site
 import widgets/dialog
 import widgets/tabs
 import ./bench
+import ./debrief { Debrief, UnreadableRecord }
 import ./parts { Cover }
+import ./record_text
 import ./stage { Stage }
 import ./toolbox { Toolbox }
 
 const config = site.Config { base: "./" }
 
+// A debrief's address ends with its record, so it can be bookmarked or sent to someone.
 view Page() {
+  live record = router.fragment()
+
   <div class="page dark">
     <header class="masthead">
       <hgroup>
@@ -17,7 +23,13 @@ view Page() {
         <p>"So why does the cover leak?"</p>
       </hgroup>
     </header>
-    <Bench/>
+    if @record.is_empty() {
+      <Bench/>
+    } else if record_text.read(@record) is some(job) {
+      <Debrief key={@record} job={job}/>
+    } else {
+      <UnreadableRecord/>
+    }
     <dialog.ConfirmDialog/>
   </div>
 }

@@ -1,5 +1,6 @@
 .leak-test { width: 56rem; max-width: calc(100vw - 1rem) }
 .rig { display: grid; grid-template-columns: minmax(0, 1fr) 17rem; gap: 1.5rem; align-items: center }
+.waiting { visibility: hidden }
 .readout { display: grid; gap: 0.6rem }
 
 .tank { display: block; width: 100%; max-height: 78dvh; border-radius: 0.7rem; background: #0a1622 }

@@ -3,6 +3,7 @@ import widgets/dialog
 import ./assembly { Assembly }
 import ./casting { Casting }
 import ./joint { Joint }
+import ./record_text
 import ./ring
 import ./seal
 import ./units { tenths }
@@ -33,6 +34,9 @@ pub view LeakTest(job: Assembly, on.close) {
             <p>"The cover has to hold {tenths(seal.test_pressure)} bar. Watch for bubbles."</p>
           }
         </div>
+        <a class="button primary" class.waiting={not @is_over} href="#{record_text.write(job)}">
+          "See why"
+        </a>
         <button on.click={on.close()}>"Back to the bench"</button>
       </div>
     </div>

@@ -1,0 +1,42 @@
+.transport {
+  position: sticky;
+  top: 0;
+  z-index: 1;
+  display: flex;
+  flex-wrap: wrap;
+  align-items: center;
+  gap: 0.4rem 0.5rem;
+  margin-block: -0.4rem;
+  padding-block: 0.4rem;
+  background: var(--night);
+
+  input { flex: 1 1 8rem; width: auto; min-width: 0 }
+}
+
+.play { width: 6.2rem }
+.counter { min-width: 6rem; margin: 0; font-variant-numeric: tabular-nums }
+
+.sides { display: grid; grid-template-columns: repeat(auto-fit, minmax(min(100%, 28rem), 1fr)); gap: 0.8rem }
+
+section {
+  display: grid;
+  grid-template-columns: minmax(0, 4fr) minmax(0, 3fr);
+  align-content: start;
+  align-items: center;
+  gap: 0.4rem 0.8rem;
+  padding: 0.8rem 1rem;
+  border: 1px solid var(--line);
+  border-radius: 1rem;
+  background: var(--panel);
+}
+
+header { display: flex; grid-column: 1 / -1; align-items: center; justify-content: space-between; gap: 0.5rem }
+h3 { margin: 0; font-size: 1.05rem }
+svg[viewBox] { overflow: visible }
+.caption { grid-column: 1 / -1; min-height: 1lh; margin: 0 }
+.trail { fill: none; stroke: var(--amber); stroke-width: 3.5; stroke-linecap: round }
+.tip { fill: var(--amber) }
+
+@media (width < 76rem) {
+  .caption { min-height: 2lh }
+}

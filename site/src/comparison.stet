@@ -1,0 +1,121 @@
+// Two replays that play side by side: the learner's, and the crisscross on the same part.
+import icons { Icon }
+import ./assembly { Assembly }
+import ./crisscross
+import ./force_bars { ForceBars }
+import ./playback { Frame }
+import ./ring
+import ./seal
+import ./x_ray { XRay }
+
+table Speed | label: Str | frame_time: Duration {
+  slow      | "Slow"     | 1600ms
+  normal    | "Normal"   | 700ms
+  fast      | "Fast"     | 200ms
+}
+
+pub view Comparison(job: Assembly) {
+  live yours = playback.frames(job)
+  live model = playback.frames(crisscross.assemble(job.part))
+  live last = max(@yours.size, @model.size) - 1
+  var frame = 0
+  var speed = Speed.normal
+  var is_playing = not Window.matches_media("(prefers-reduced-motion: reduce)")
+
+  task play {
+    run while @is_playing
+    restart on @speed
+
+    while @frame < @last {
+      await sleep(@speed.frame_time)
+      @frame += 1
+    }
+
+    @is_playing = false
+  }
+
+  fn toggle() {
+    if @frame == @last { @frame = 0 }
+    @is_playing = not @is_playing
+  }
+
+  fn go_to(wanted: Int) {
+    @is_playing = false
+    @frame = wanted.clamp(0, @last)
+  }
+
+  <div class="transport">
+    <button class="primary play" on.click={toggle()}>
+      <Icon name={if @is_playing { icons.pause } else { icons.play }}/>
+      if @is_playing { "Pause" } else if @frame == @last { "Replay" } else { "Play" }
+    </button>
+    <button class="icon" aria-label="Step back" on.click={go_to(@frame - 1)}>
+      <Icon name={icons.step_back}/>
+    </button>
+    <button class="icon" aria-label="Step forward" on.click={go_to(@frame + 1)}>
+      <Icon name={icons.step_forward}/>
+    </button>
+    <input
+      type="range"
+      aria-label="Step"
+      min="0"
+      max={@last}
+      value={@frame}
+      on.input={go_to(value)}
+    />
+    <p class="counter">"Step {@frame} of {@last}"</p>
+    <div class="segmented" role="group" aria-label="Speed">
+      for choice in Speed.all {
+        <button aria-pressed={@speed == choice} on.click={@speed = choice}>{choice.label}</button>
+      }
+    </div>
+  </div>
+  <div class="sides">
+    <Side class="yours" title="Your sequence" frames={@yours} frame={@frame}/>
+    <Side class="model" title="Gradual crisscross, threads brushed" frames={@model} frame={@frame}/>
+  </div>
+  <x_ray.Legend/>
+}
+
+// The shorter replay stays on its last frame while the other plays out.
+view Side(title: Str, frames: List<Frame>, frame: Int, ...section) {
+  live index = min(frame, frames.size - 1)
+  live now = frames[@index]
+  live is_over = @index == frames.size - 1
+
+  <section aria-label={title} ...>
+    <header>
+      <h3>{title}</h3>
+      if not @is_over {
+        <span class="badge">"Tightening"</span>
+      } else if seal.is_sealed(@now.joint) {
+        <span class="badge success">"Sealed"</span>
+      } else {
+        <span class="badge danger">"Leaks"</span>
+      }
+    </header>
+    <svg viewBox={ring.view_box} aria-hidden="true">
+      <XRay joint={@now.joint} before={if frame > @index { @now.joint } else { @now.before }}/>
+      <Trail
+        now={@now}
+        positions={playback.recent_pulls(frames[..=@index], @now.joint.bolts.size)}
+      />
+    </svg>
+    <ForceBars joint={@now.joint}/>
+    <p class="caption">{@now.caption()}</p>
+  </section>
+}
+
+// The path that the wrench has taken over its last pass.
+view Trail(now: Frame, positions: List<Int>) {
+  live points = positions.map(position => ring.bolt_point(now.joint.cover, position, radius: 76.0))
+
+  for i in 1..@points.size {
+    <path
+      class="trail"
+      d="M {@points[i - 1].pair()} L {@points[i].pair()}"
+      opacity={F64(i + 2) / F64(@points.size + 1)}
+    />
+  }
+  if @points.last() is some(tip) { <circle class="tip" cx={tip.x} cy={tip.y} r="8"/> }
+}

@@ -1,0 +1,6 @@
+.debrief { display: grid; grid-template-columns: minmax(0, 1fr); gap: 0.8rem; padding-top: 0.6rem }
+
+header { display: flex; flex-wrap: wrap; align-items: center; gap: 0.5rem }
+hgroup { margin-right: auto }
+hgroup h2 { margin: 0; font-size: 1.35rem; outline: none }
+hgroup p { margin: 0; color: var(--muted-foreground) }

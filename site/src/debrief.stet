@@ -1,0 +1,43 @@
+// The screen that explains a tested cover. All of it is worked out from the record.
+import icons { Icon }
+import router
+import ./assembly { Assembly }
+import ./comparison { Comparison }
+import ./seal
+import ./units { kilonewtons }
+
+pub view Debrief(job: Assembly) {
+  <main class="debrief">
+    <header>
+      <hgroup>
+        <h2 tabindex="-1" autofocus>{headline(job)}</h2>
+        <p>
+          "The gasket needs {kilonewtons(seal.sealing_force)} kN all the way round. "
+          "Its weakest spot had {kilonewtons(seal.weakest_force(job.joint))} kN."
+        </p>
+      </hgroup>
+      <button on.click={router.return_to("#")}>
+        <Icon name={icons.arrow_left}/>"Back to the bench"
+      </button>
+    </header>
+    <Comparison job={job}/>
+  </main>
+}
+
+fn headline(job: Assembly) -> Text {
+  clicks = job.click_count().with_noun("click", "clicks")
+  cover = "the {job.part.cover.title.lower_ascii()} cover"
+  if seal.is_sealed(job.joint) {
+    "After {clicks}, {cover} is sealed"
+  } else {
+    "After {clicks}, {cover} leaks"
+  }
+}
+
+pub view UnreadableRecord() {
+  <main class="empty">
+    <h2>"This link's record can't be read"</h2>
+    <p>"Part of the address may have been cut off or changed."</p>
+    <a class="button primary" href="#">"Go to the bench"</a>
+  </main>
+}

@@ -1,0 +1,32 @@
+// A bar for each bolt, as long as the force that its click promised, split by where that went.
+import ./findings
+import ./joint { Joint }
+import ./parts
+import ./units { kilonewtons }
+
+pub view ForceBars(joint: Joint) {
+  live scale =
+    max(parts.specified_force, joint.bolts.map(bolt => findings.ledger(bolt).promised).max() else 0)
+
+  <div class="bars">
+    <ol aria-label="The force in each bolt, in kN">
+      for position, bolt in joint.bolts key position {
+        ledger = findings.ledger(bolt)
+        <li>
+          <b>"{position + 1}"</b>
+          <span class="track">
+            <i class="actual" style.width="{100 * ledger.actual / @scale}%"></i>
+            <i class="relaxed" style.width="{100 * ledger.relaxed / @scale}%"></i>
+            <i class="absorbed" style.width="{100 * ledger.absorbed / @scale}%"></i>
+          </span>
+          <span class="figure">{kilonewtons(ledger.actual)}</span>
+        </li>
+      }
+    </ol>
+    <p>
+      <span><i class="actual"></i>"clamping"</span>
+      <span><i class="relaxed"></i>"lost to neighbors"</span>
+      <span><i class="absorbed"></i>"lost in the thread"</span>
+    </p>
+  </div>
+}
