@@ -3,6 +3,7 @@ import router
 import site
 import widgets/dialog
 import widgets/tabs
+import widgets/toasts
 import ./bench
 import ./debrief { Debrief, UnreadableRecord }
 import ./parts { Cover }
@@ -31,6 +32,7 @@ view Page() {
       <UnreadableRecord/>
     }
     <dialog.ConfirmDialog/>
+    <toasts.ToastList/>
   </div>
 }
 

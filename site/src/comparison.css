@@ -34,6 +34,11 @@ header { display: flex; grid-column: 1 / -1; align-items: center; justify-conten
 h3 { margin: 0; font-size: 1.05rem }
 svg[viewBox] { overflow: visible }
 .caption { grid-column: 1 / -1; min-height: 1lh; margin: 0 }
+
+footer { display: flex; flex-wrap: wrap; align-items: center; justify-content: space-between; gap: 0.4rem 1rem; margin-top: -0.3rem }
+label { display: flex; align-items: center; gap: 0.5rem; font-size: 0.8rem; font-weight: 400; color: var(--muted-foreground) }
+select { width: auto }
+
 .trail { fill: none; stroke: var(--amber); stroke-width: 3.5; stroke-linecap: round }
 .tip { fill: var(--amber) }
 

@@ -3,6 +3,7 @@ import icons { Icon }
 import ./assembly { Assembly }
 import ./crisscross
 import ./force_bars { ForceBars }
+import ./history_chart { HistoryChart, Scale }
 import ./playback { Frame }
 import ./ring
 import ./seal
@@ -17,8 +18,10 @@ table Speed | label: Str | frame_time: Duration {
 pub view Comparison(job: Assembly) {
   live yours = playback.frames(job)
   live model = playback.frames(crisscross.assemble(job.part))
-  live last = max(@yours.size, @model.size) - 1
+  live scale = history_chart.scale_for(@yours, @model)
+  live last = @scale.steps
   var frame = 0
+  var followed = weakest_bolt(job)
   var speed = Speed.normal
   var is_playing = not Window.matches_media("(prefers-reduced-motion: reduce)")
 
@@ -71,14 +74,43 @@ pub view Comparison(job: Assembly) {
     </div>
   </div>
   <div class="sides">
-    <Side class="yours" title="Your sequence" frames={@yours} frame={@frame}/>
-    <Side class="model" title="Gradual crisscross, threads brushed" frames={@model} frame={@frame}/>
+    <Side
+      class="yours"
+      title="Your sequence"
+      frames={@yours}
+      frame={@frame}
+      followed={@followed}
+      scale={@scale}
+    />
+    <Side
+      class="model"
+      title="Gradual crisscross, threads brushed"
+      frames={@model}
+      frame={@frame}
+      followed={@followed}
+      scale={@scale}
+    />
   </div>
-  <x_ray.Legend/>
+  <footer>
+    <x_ray.Legend/>
+    <label>
+      "The amber line follows"
+      <select value={edit @followed}>
+        for position in 0..job.joint.bolts.size {
+          <option value={position}>"bolt {position + 1}"</option>
+        }
+      </select>
+    </label>
+  </footer>
+}
+
+fn weakest_bolt(job: Assembly) -> Int {
+  forces = job.joint.forces()
+  List.filled_by(forces.size, i => i).min_by(i => forces[i]) else 0
 }
 
 // The shorter replay stays on its last frame while the other plays out.
-view Side(title: Str, frames: List<Frame>, frame: Int, ...section) {
+view Side(title: Str, frames: List<Frame>, frame: Int, followed: Int, scale: Scale, ...section) {
   live index = min(frame, frames.size - 1)
   live now = frames[@index]
   live is_over = @index == frames.size - 1
@@ -102,6 +134,7 @@ view Side(title: Str, frames: List<Frame>, frame: Int, ...section) {
       />
     </svg>
     <ForceBars joint={@now.joint}/>
+    <HistoryChart frames={frames} index={@index} followed={followed} scale={scale}/>
     <p class="caption">{@now.caption()}</p>
   </section>
 }

@@ -4,3 +4,9 @@ header { display: flex; flex-wrap: wrap; align-items: center; gap: 0.5rem }
 hgroup { margin-right: auto }
 hgroup h2 { margin: 0; font-size: 1.35rem; outline: none }
 hgroup p { margin: 0; color: var(--muted-foreground) }
+
+.lessons { display: grid; grid-template-columns: minmax(0, 1fr) 23rem; gap: 0.8rem }
+
+@media (width < 52rem) {
+  .lessons { grid-template-columns: minmax(0, 1fr) }
+}

@@ -1,8 +1,11 @@
 // The screen that explains a tested cover. All of it is worked out from the record.
+import browser
 import icons { Icon }
 import router
+import widgets/toasts
 import ./assembly { Assembly }
 import ./comparison { Comparison }
+import ./lessons { Findings, Recipe }
 import ./seal
 import ./units { kilonewtons }
 
@@ -16,11 +19,18 @@ pub view Debrief(job: Assembly) {
           "Its weakest spot had {kilonewtons(seal.weakest_force(job.joint))} kN."
         </p>
       </hgroup>
+      <button class="ghost" on.click={await copy_link()}>
+        <Icon name={icons.link}/>"Copy link"
+      </button>
       <button on.click={router.return_to("#")}>
         <Icon name={icons.arrow_left}/>"Back to the bench"
       </button>
     </header>
     <Comparison job={job}/>
+    <div class="lessons">
+      <Findings joint={job.joint}/>
+      <Recipe cover={job.part.cover}/>
+    </div>
   </main>
 }
 
@@ -31,6 +41,14 @@ fn headline(job: Assembly) -> Text {
     "After {clicks}, {cover} is sealed"
   } else {
     "After {clicks}, {cover} leaks"
+  }
+}
+
+fn copy_link() {
+  if await Clipboard.write(window.location.href) {
+    toasts.show("Copied. Whoever opens the link sees this same replay.", kind: :success)
+  } else {
+    toasts.show("The link couldn't be copied. It's this page's address.", kind: :error)
   }
 }
 

@@ -1,5 +1,5 @@
 import test_tabs { BrowserTab, css, open_tab, wait }
-import ./page_helpers { open_bench, pull_bolts }
+import ./page_helpers { open_bench, pull_bolts, written_passes }
 
 with test_tabs
 
@@ -86,4 +86,42 @@ test "a damaged link says so, and leads to the bench" {
   expect tab.is_visible("This link's record can't be read")
   tab.click("Go to the bench")
   expect tab.is_visible("Work order")
+}
+
+test "the chart follows the weakest bolt, or another that's chosen" {
+  tab = open_tab(round_once)
+  tab.type("Step", "4")
+
+  // A step is 18.2 units across, and a kilonewton is 6 up from 98. Bolt 3 has 9.6 kN and then 6.6.
+  expect tab.attribute(css(".yours .followed"), "d")
+    == "M 44.0 98.0 L 62.2 98.0 L 80.4 98.0 L 98.6 40.4 L 116.8 58.4"
+  tab.type("The amber line follows", "bolt 1")
+  expect tab.attribute(css(".model .followed"), "d")
+    == "M 44.0 98.0 L 62.2 68.0 L 80.4 68.0 L 98.6 74.0 L 116.8 75.2"
+}
+
+test "the debrief names the causes, and gives this cover's sequence" {
+  tab = open_tab(round_once)
+  expect tab.texts(css(".findings h3")) == ["Why it leaks"]
+  expect tab.texts(css(".findings h4"))
+    == ["Pinched gasket", "Dirty threads", "Loosened by neighbors"]
+  expect tab.texts(css(".order")) == ["1 → 4 → 2 → 5 → 3 → 6"]
+}
+
+test "a sealed cover is praised only if nothing was wrong with it" {
+  tab = open_tab("/#pump.cccccc.{written_passes([1, 4, 2, 5, 3, 6], [8, 16, 24, 24, 24])}")
+  expect tab.texts(css("hgroup")).has(
+    "After 30 clicks, the water pump cover is sealed "
+      + "The gasket needs 12.0 kN all the way round. Its weakest spot had 14.0 kN."
+  )
+  expect tab.texts(css(".findings h3")) == ["Why it's sealed"]
+  tab.visit("/#pump.cccccc.{written_passes([1, 2, 3, 4, 5, 6], [8, 16, 24, 24, 24])}")
+  expect tab.texts(css(".findings :is(h3, h4)"))
+    == ["It held, but with less to spare than it should have", "Pinched gasket"]
+}
+
+test "the copied link holds the whole record" {
+  tab = open_tab(round_once)
+  tab.click("Copy link")
+  expect (tab.copied() else "").starts_with("http") and (tab.copied() else "").ends_with(round_once)
 }

@@ -1,0 +1,11 @@
+svg { grid-column: 1 / -1; width: 100%; overflow: visible }
+path { fill: none; stroke-linejoin: round }
+text { fill: var(--muted-foreground); font-size: 12px }
+circle { fill: var(--amber) }
+.rule { stroke: #4a5a6c; stroke-dasharray: 3 4 }
+.other { stroke: #8fc4ff4d; stroke-width: 1.2 }
+.followed { stroke: var(--amber); stroke-width: 2.5 }
+
+@media (width < 34rem) {
+  text { font-size: 17px }
+}

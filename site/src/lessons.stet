@@ -1,0 +1,46 @@
+// What to take away from a debrief: what went wrong, and the sequence that works.
+import ./crisscross
+import ./findings
+import ./joint { Joint }
+import ./parts { Cover }
+import ./seal
+
+pub view Findings(joint: Joint) {
+  live found = findings.findings(joint)
+
+  <section class="findings">
+    if not seal.is_sealed(joint) {
+      <h3>"Why it leaks"</h3>
+    } else if @found.is_empty() {
+      <h3>"Why it's sealed"</h3>
+      <p>
+        "The threads were clean, the cover came down level, and the bolts kept their force. "
+        "That's what a click is supposed to mean."
+      </p>
+    } else {
+      <h3>"It held, but with less to spare than it should have"</h3>
+    }
+    <ul>
+      for finding in @found {
+        <li>
+          <h4>{finding.cause.title}</h4>
+          <p class="detail">{finding.detail}</p>
+          <p class="good">{finding.cause.remedy}</p>
+        </li>
+      }
+    </ul>
+  </section>
+}
+
+pub view Recipe(cover: Cover) {
+  <section class="recipe">
+    <h3>"The gradual crisscross"</h3>
+    <p>"Brush any dirty threads, and then make every pass in this order:"</p>
+    <p class="order">{crisscross.order(cover).map(position => "{position + 1}").join(" → ")}</p>
+    <ol>
+      for i, pass in crisscross.passes key i {
+        <li><b>"{pass.torque} N·m"</b>" to {pass.purpose}"</li>
+      }
+    </ol>
+  </section>
+}
