@@ -6,6 +6,7 @@ import widgets/tabs
 import widgets/toasts
 import ./bench
 import ./debrief { Debrief, UnreadableRecord }
+import ./logbook { Logbook }
 import ./parts { Cover }
 import ./record_text
 import ./stage { Stage }
@@ -52,5 +53,6 @@ view Bench() {
     <tabs.Panel id="covers">
       <div class="bench"><Stage/><Toolbox/></div>
     </tabs.Panel>
+    <Logbook/>
   </main>
 }

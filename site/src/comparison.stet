@@ -5,6 +5,7 @@ import ./crisscross
 import ./force_bars { ForceBars }
 import ./history_chart { HistoryChart, Scale }
 import ./playback { Frame }
+import ./result_badge { ResultBadge }
 import ./ring
 import ./seal
 import ./x_ray { XRay }
@@ -118,12 +119,10 @@ view Side(title: Str, frames: List<Frame>, frame: Int, followed: Int, scale: Sca
   <section aria-label={title} ...>
     <header>
       <h3>{title}</h3>
-      if not @is_over {
-        <span class="badge">"Tightening"</span>
-      } else if seal.is_sealed(@now.joint) {
-        <span class="badge success">"Sealed"</span>
+      if @is_over {
+        <ResultBadge is_sealed={seal.is_sealed(@now.joint)}/>
       } else {
-        <span class="badge danger">"Leaks"</span>
+        <span class="badge">"Tightening"</span>
       }
     </header>
     <svg viewBox={ring.view_box} aria-hidden="true">

@@ -3,6 +3,7 @@ import widgets/dialog
 import ./assembly { Assembly }
 import ./casting { Casting }
 import ./joint { Joint }
+import ./logbook
 import ./record_text
 import ./ring
 import ./seal
@@ -19,6 +20,8 @@ pub view LeakTest(job: Assembly, on.close) {
       await sleep(time_for_a_tenth_of_a_bar)
       @pressure += 1
     }
+
+    logbook.add(job)
   }
 
   <dialog.Dialog class="leak-test" aria-label="Leak test" on.close={on.close()}>

@@ -4,6 +4,7 @@ import widgets/dialog
 import ./bench
 import ./inspector { Inspector }
 import ./leak_test { LeakTest }
+import ./logbook
 import ./parts
 import ./pull_list { PullList }
 
@@ -99,8 +100,8 @@ view Testing() {
 }
 
 fn start_over() {
-  if bench.job.click_count() > 0 {
-    detail = "The cover on the bench will be scrapped."
+  if bench.job.click_count() > 0 and not logbook.has(bench.job) {
+    detail = "The cover on the bench hasn't been tested, and will be scrapped."
     if not await dialog.confirm("Take a fresh part?", detail: detail, accept: "Scrap it") { return }
   }
 
