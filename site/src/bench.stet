@@ -1,6 +1,9 @@
 // What's on the bench. Each cover has a job of its own, which this tab keeps through a reload.
+import widgets/dialog
 import ./assembly { Assembly }
+import ./coach
 import ./joint { Joint, Step }
+import ./logbook
 import ./parts { Cover, Position, Torque }
 import ./record_text
 
@@ -12,8 +15,10 @@ pub var cover = Cover.from_name(Storage.get(:tab, "cover") else "") else Cover.g
 pub var torque: Torque = Torque.of(saved_number("torque")) else parts.specified_torque
 pub var swing: Swing? = none
 pub var shows_forces = false
+pub var is_coached = false
 
 pub live job = @jobs[Int(@cover)]
+pub live advice: coach.Advice? = if @is_coached { coach.advise(@job, @torque) } else { none }
 
 fn saved_number(key: Str) -> Int { (Storage.get(:tab, key) else "").to_int() else 0 }
 
@@ -45,9 +50,20 @@ pub fn choose_cover(chosen: Cover) {
   job_changed()
 }
 
-pub fn take_fresh_part() {
-  @jobs[Int(@cover)] = fresh_job(@cover)
-  job_changed()
+// Work that isn't in the logbook would be lost, so this asks first. It returns false if the answer
+// is no.
+pub fn take_fresh_part(wanted: Cover) -> Bool {
+  current = copy @jobs[Int(wanted)]
+  if current.click_count() > 0 and not logbook.has(current) {
+    detail = "The {wanted.title.lower_ascii()} cover that you started hasn't been tested."
+    if not await dialog.confirm("Take a fresh part?", detail: detail, accept: "Scrap it") {
+      return false
+    }
+  }
+
+  @jobs[Int(wanted)] = fresh_job(wanted)
+  choose_cover(wanted)
+  true
 }
 
 // The wrench's scale stops at both ends.
@@ -57,6 +73,8 @@ pub fn set_torque(wanted: Int) {
 }
 
 pub fn show_forces(is_on: Bool) { @shows_forces = is_on }
+
+pub fn use_coach(is_on: Bool) { @is_coached = is_on }
 
 pub fn inspect(bolt: Position) { perform(Step { bolt, act: :inspect }) }
 

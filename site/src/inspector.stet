@@ -3,6 +3,7 @@ import icons { Icon }
 import widgets/dialog
 import widgets/tabs
 import ./bench
+import ./joint { Bolt }
 import ./parts { Position, Thread }
 import ./thread_picture { ThreadPicture }
 
@@ -18,7 +19,7 @@ pub view Inspector(on.close) {
   }
 
   <dialog.Dialog class="inspector" aria-label="Inspect the threads" on.close={on.close()}>
-    <h2 on.mount={look_at(@bolts.find_where(bolt => not bolt.is_inspected) else 0)}>
+    <h2 on.mount={look_at(@bolts.find_where(bolt => needs_attention(bolt)) else 0)}>
       "Bolt {@position + 1} under the magnifier"
     </h2>
     <tabs.Tabs
@@ -47,6 +48,8 @@ pub view Inspector(on.close) {
     </footer>
   </dialog.Dialog>
 }
+
+fn needs_attention(bolt: Bolt) -> Bool { not bolt.is_inspected or bolt.thread != :clean }
 
 view Specimen(position: Position) {
   live bolt = bench.job.joint.bolts[position]

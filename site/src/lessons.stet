@@ -1,4 +1,6 @@
 // What to take away from a debrief: what went wrong, and the sequence that works.
+import router
+import ./bench
 import ./crisscross
 import ./findings
 import ./joint { Joint }
@@ -42,5 +44,12 @@ pub view Recipe(cover: Cover) {
         <li><b>"{pass.torque} N·m"</b>" to {pass.purpose}"</li>
       }
     </ol>
+    <button class="primary" on.click={await try_with_coach(cover)}>"Try it with the coach"</button>
   </section>
+}
+
+fn try_with_coach(cover: Cover) {
+  if not await bench.take_fresh_part(cover) { return }
+  bench.use_coach(true)
+  router.push("#")
 }

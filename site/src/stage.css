@@ -16,17 +16,29 @@
 
 header { display: flex; align-items: start; justify-content: space-between; gap: 1rem; width: 100% }
 label { flex: none }
-.commentary { margin: 0; font-size: 1.1rem }
+.commentary { flex: 1; margin: 0; font-size: 1.1rem }
+
+.advice {
+  width: 100%;
+  margin: 0.2rem 0 0;
+  padding: 0.3rem 0.7rem;
+  border-radius: 0.5rem;
+  background: #11382d;
+  color: #b8f5df;
+  font-weight: 600;
+}
 
 /* The legend keeps its place while it's hidden, so that the cover doesn't jump. */
 .key:not(.is-on) { visibility: hidden }
 
 .plan {
   position: relative;
-  width: min(100%, max(22rem, 100dvh - 20.5rem));
+  width: min(100%, max(22rem, 100dvh - var(--rest-of-page, 20.5rem)));
 
   svg { display: block; overflow: visible; pointer-events: none }
 }
+
+.advice + .plan { --rest-of-page: 22.8rem }
 
 .bolt {
   position: absolute;
@@ -40,6 +52,7 @@ label { flex: none }
   cursor: pointer;
   touch-action: manipulation;
 
+  &.next { box-shadow: 0 0 0 4px var(--good), 0 0 1.4rem 0.4rem var(--good) }
   &:hover, &:focus-visible { outline: 3px solid var(--amber); outline-offset: -2px }
 }
 
@@ -79,5 +92,7 @@ label { flex: none }
 
 @media (width < 52rem) {
   .stage { padding: 0.75rem 0.5rem }
-  .commentary { min-height: 2lh; font-size: 0.95rem }
+  header { flex-wrap: wrap; justify-content: center; gap: 0.4rem 1.5rem }
+  .commentary { flex-basis: 100%; order: 1; font-size: 0.9rem; text-align: center }
+  .advice { box-sizing: content-box; width: calc(100% - 1.4rem); min-height: 2lh }
 }

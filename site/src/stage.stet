@@ -12,20 +12,21 @@ pub view Stage() {
   <section class="stage" aria-label="The cover">
     <header>
       <p class="commentary" role="status">{commentary(bench.swing)}</p>
-      <label>
-        <input
-          type="checkbox"
-          role="switch"
-          checked={bench.shows_forces}
-          on.change={bench.show_forces(checked)}
-        />
-        "X-ray"
-      </label>
+      <Switch label="Coach" is_on={bench.is_coached} on.flip={bench.use_coach(value)}/>
+      <Switch label="X-ray" is_on={bench.shows_forces} on.flip={bench.show_forces(value)}/>
     </header>
+    if bench.advice is some(advice) { <p class="advice" role="status">{advice.words()}</p> }
     <Plan key={bench.cover.name} joint={bench.job.joint}/>
     <div class="key" class.is-on={bench.shows_forces}><x_ray.Legend/></div>
     <EdgeView joint={bench.job.joint}/>
   </section>
+}
+
+view Switch(label: Str, is_on: Bool, on.flip: Bool) {
+  <label>
+    <input type="checkbox" role="switch" checked={is_on} on.change={on.flip(checked)}/>
+    {label}
+  </label>
 }
 
 view Plan(joint: Joint) {
@@ -64,6 +65,7 @@ view BoltButton(cover: Cover, position: Position, bolt: Bolt) {
 
   <button
     class="bolt plain"
+    class.next={bench.advice is some(:pull(next)) and next.bolt == position}
     aria-label="Pull bolt {position + 1}"
     aria-description={describe(bolt, bench.shows_forces)}
     style.left="{ring.percent(@point.x)}%"

@@ -1,10 +1,8 @@
 // The controls beside the cover.
 import icons { Icon }
-import widgets/dialog
 import ./bench
 import ./inspector { Inspector }
 import ./leak_test { LeakTest }
-import ./logbook
 import ./parts
 import ./pull_list { PullList }
 
@@ -17,7 +15,7 @@ pub view Toolbox() {
     <WrenchSetting/>
     <Record/>
     <Testing/>
-    <button class="ghost" on.click={await start_over()}>
+    <button class="ghost" on.click={_ = await bench.take_fresh_part(bench.cover)}>
       <Icon name={icons.rotate_ccw}/>
       "Take a fresh part"
     </button>
@@ -97,13 +95,4 @@ view Testing() {
     "Run the leak test"
   </button>
   if @is_open { <LeakTest job={bench.job} on.close={@is_open = false}/> }
-}
-
-fn start_over() {
-  if bench.job.click_count() > 0 and not logbook.has(bench.job) {
-    detail = "The cover on the bench hasn't been tested, and will be scrapped."
-    if not await dialog.confirm("Take a fresh part?", detail: detail, accept: "Scrap it") { return }
-  }
-
-  bench.take_fresh_part()
 }
