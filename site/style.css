@@ -26,10 +26,9 @@ svg text { text-anchor: middle; dominant-baseline: central; font-variant-numeric
 
 .masthead {
   display: flex;
-  flex-wrap: wrap;
   align-items: center;
-  gap: 0.25rem 0.5rem;
-  padding-block: 0.8rem 0.3rem;
+  gap: 0.25rem;
+  padding-block: 0.7rem 0.2rem;
 
   hgroup { display: flex; flex-wrap: wrap; align-items: baseline; gap: 0 0.9rem; margin-right: auto }
   h1 { margin: 0; font-size: 1.6rem; font-weight: 800; letter-spacing: -0.02em }

@@ -1,4 +1,5 @@
 // A bench on which to tighten a bolted cover, and find out why it leaks.
+import icons { Icon }
 import router
 import site
 import widgets/dialog
@@ -6,9 +7,12 @@ import widgets/tabs
 import widgets/toasts
 import ./bench
 import ./debrief { Debrief, UnreadableRecord }
+import ./help { Help }
+import ./keys
 import ./logbook { Logbook }
 import ./parts { Cover }
 import ./record_text
+import ./sound
 import ./stage { Stage }
 import ./toolbox { Toolbox }
 
@@ -18,13 +22,8 @@ const config = site.Config { base: "./" }
 view Page() {
   live record = router.fragment()
 
-  <div class="page dark">
-    <header class="masthead">
-      <hgroup>
-        <h1>"Every Wrench Clicked"</h1>
-        <p>"So why does the cover leak?"</p>
-      </hgroup>
-    </header>
+  <div class="page dark" on.keydown={if @record.is_empty() { keys.press(event) }}>
+    <Masthead/>
     if @record.is_empty() {
       <Bench/>
     } else if record_text.read(@record) is some(job) {
@@ -35,6 +34,30 @@ view Page() {
     <dialog.ConfirmDialog/>
     <toasts.ToastList/>
   </div>
+}
+
+view Masthead() {
+  var shows_help = false
+
+  <header class="masthead">
+    <hgroup>
+      <h1>"Every Wrench Clicked"</h1>
+      <p>"So why does the cover leak?"</p>
+    </hgroup>
+    <button
+      class="ghost icon"
+      aria-label="Mute"
+      aria-pressed={sound.is_muted}
+      on.click={sound.toggle()}
+    >
+      <Icon name={if sound.is_muted { icons.volume_x } else { icons.volume_2 }}/>
+    </button>
+    <button class="ghost" aria-label="How it works" on.click={@shows_help = true}>
+      <Icon name={icons.info}/>
+      <span class="wide-only">"How it works"</span>
+    </button>
+  </header>
+  if @shows_help { <Help on.close={@shows_help = false}/> }
 }
 
 view Bench() {

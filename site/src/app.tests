@@ -1,4 +1,4 @@
-import test_tabs { css, open_tab }
+import test_tabs { css, open_tab, wait }
 import ./page_helpers { commentary, open_bench, pull_bolts }
 
 with test_tabs
@@ -63,4 +63,52 @@ test "the record lists every step in order, even a pull that turned nothing" {
   pull_bolts(tab, [2])
   expect tab.texts(css(".steps li")) == ["saw 1", "brushed 1", "4 at 24", "4 at 24", "2 at 8"]
   expect tab.is_visible("3 clicks")
+}
+
+test "the keys set the wrench and pull the bolts that the cover has" {
+  tab = open_bench("axle.cccccccccccc.")
+  for key in ["a", "1", "s", "0", ".", "q", "d", ",", "w", "x"] { tab.press(key) }
+  expect tab.texts(css(".steps li")) == ["1 at 8", "10 at 16", "11 at 17", "12 at 23"]
+  expect tab.is_checked("X-ray")
+  tab.click("Water pump 6 bolts")
+  tab.press("7")
+  expect tab.is_visible("0 clicks")
+}
+
+test "the wrench can't be set past either end of its scale" {
+  tab = open_bench("pump.cccccc.")
+  for (end, key) in [("4", ","), ("40", ".")] {
+    tab.type("Torque", end)
+    tab.press(key)
+    expect tab.value("Torque") == end
+  }
+}
+
+test "no key pulls a bolt during a leak test or a debrief" {
+  tab = open_bench("pump.cccccc.1x8")
+  tab.click("Run the leak test")
+  tab.press("2")
+  wait(3s)
+  tab.press("2")
+  tab.click("See why")
+  tab.press("2")
+  tab.back()
+  expect tab.texts(css(".steps li")) == ["1 at 8"]
+}
+
+test "the help gives the model's own figures, and leads to a typical failure" {
+  tab = open_tab("/")
+  tab.click("How it works")
+  expect tab.has_text(css(".help"), "15.0 kN, a gritty one with 9.6 kN and a rusty one with 7.8 kN")
+  tab.click("Watch a typical cover fail")
+  expect tab.is_visible("After 8 clicks, the gearbox cover leaks") and tab.count(css(".help")) == 0
+}
+
+test "a pull works with the sound on, and muting is remembered" {
+  tab = open_tab("/")
+  pull_bolts(tab, [1])
+  expect tab.is_visible("1 click") and tab.attribute("Mute", "aria-pressed") == "false"
+  tab.click("Mute")
+  tab.reload()
+  expect tab.attribute("Mute", "aria-pressed") == "true"
 }

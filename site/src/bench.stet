@@ -6,6 +6,7 @@ import ./joint { Joint, Step }
 import ./logbook
 import ./parts { Cover, Position, Torque }
 import ./record_text
+import ./sound
 
 // The latest pull, for as long as it's the last thing that was done.
 pub data Swing { number: Int, bolt: Position, torque: Torque, degrees: Int, before: Joint }
@@ -85,4 +86,5 @@ pub fn pull(bolt: Position) {
   perform(Step { bolt, act: :pull(@torque) })
   degrees = @job.joint.bolts[bolt].degrees_turned() - before.bolts[bolt].degrees_turned()
   @swing = Swing { number: @job.click_count(), bolt, torque: @torque, degrees, before }
+  sound.click()
 }

@@ -1,7 +1,7 @@
-import test_tabs { BrowserTab, css, open_tab, wait }
+import test_tabs { BrowserTab, css, wait }
 import ./helpers { any_job, assembled, clean_part, inspect, pull }
 import ./joint { Step }
-import ./page_helpers { open_bench, pull_bolts }
+import ./page_helpers { open_bench }
 import ./parts { Cover, Thread }
 import ./seal
 
@@ -70,9 +70,7 @@ test "the coach points at a bolt only once the wrench is set for it" with test_t
 }
 
 test "a debrief leads to a coached try, but asks before it scraps other work" with test_tabs {
-  tab = open_tab("/")
-  tab.click("Water pump 6 bolts")
-  pull_bolts(tab, [1])
+  tab = open_bench("pump.cccccc.1x24")
   tab.click("Gearbox 8 bolts")
   tab.visit("/#pump.cccccc.2x24")
   tab.click("Try it with the coach")

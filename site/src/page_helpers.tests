@@ -1,12 +1,14 @@
 // Steps and questions that the page tests share.
 import test_tabs { BrowserTab, css, open_tab }
 
-// Opens the page with this record on the bench, so that a test knows which threads are dirty.
+// Opens the page with this record on the bench, so that a test knows which threads are dirty. It's
+// muted, since a test that makes a sound has to run in Chromium, which is slow.
 pub fn open_bench(record: Str) -> BrowserTab {
   (cover, _) = record.cut('.')
   tab = open_tab("/")
   tab.store(:tab, "cover", cover)
   tab.store(:tab, cover, record)
+  tab.store(:local, "muted", "true")
   tab.reload()
   tab
 }
