@@ -31,6 +31,7 @@ pub table Cause | title: Str              | remedy: Str {
   crushed       | "Crushed gasket"        | "More torque isn't more seal. Keep to the work order."
   dirty         | "Dirty threads"         | "Inspect every thread, and brush it before it goes in."
   low           | "Too little torque"     | "Finish every bolt at the torque on the work order."
+  high          | "Too much torque"       | "More force leaves less margin before the gasket is crushed."
   relaxed       | "Loosened by neighbors" | "Go round again at full torque, until the bolts barely turn."
 }
 
@@ -42,6 +43,7 @@ pub fn Cause.affects(self, joint: Joint, position: Int) -> Bool {
     :crushed => joint.damage[position].crushed > 0
     :dirty => ledger(bolt).absorbed > 0
     :low => 0 < bolt.clicked_at < specified_torque
+    :high => bolt.clicked_at > specified_torque
     :relaxed => ledger(bolt).relaxed > tolerable_relaxation
   }
 }
@@ -78,6 +80,7 @@ fn explain(cause: Cause, joint: Joint, positions: [Int]) -> Text {
     :dirty => "The wrench clicked as usual at {bolts}, but friction absorbed "
       + "{worst(positions.map(i => ledger(joint.bolts[i]).absorbed))} of the clamping force."
     :low => "The wrench never got to {specified_torque} N·m at {bolts}."
+    :high => "The wrench was set above {specified_torque} N·m at {bolts}."
     :relaxed => "After the click, {bolts} lost "
       + "{worst(positions.map(i => ledger(joint.bolts[i]).relaxed))} as the bolts nearby were pulled."
   }

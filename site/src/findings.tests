@@ -44,8 +44,15 @@ test "one hard pass is blamed for pinching and for relaxing" {
 
 test "a crushed gasket is blamed on the bolt that crushed it" {
   joint = joint_after(clean_part(:pump), passes(star, [8, 16, 24, 24, 24]) + [pull(6, 32)])
-  expect details(joint)
-    == ["Over 18.0 kN flattened the gasket at bolt 6. That took 8.0 kN from the seal for good."]
+  expect details(joint) == [
+    "Over 18.0 kN flattened the gasket at bolt 6. That took 8.0 kN from the seal for good.",
+    "The wrench was set above 24 N·m at bolt 6.",
+  ]
+}
+
+test "a cover that seals above the specified torque still gets a finding" {
+  joint = joint_after(clean_part(:pump), passes(star, [8, 16, 24, 25, 25]))
+  expect seal.is_sealed(joint) and findings(joint).map(finding => finding.cause) == [Cause.high]
 }
 
 test "a leak always gets a finding" (cover: Cover, threads: List<Thread>, steps: List<Step>) {
