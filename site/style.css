@@ -22,7 +22,15 @@ svg text { text-anchor: middle; dominant-baseline: central; font-variant-numeric
 .good { color: var(--good) }
 .bad { color: var(--bad) }
 
-.page { max-width: 84rem; margin-inline: auto; padding: 0 1.25rem 1.25rem; background: none }
+.page {
+  --background: var(--night);
+  --secondary: #263240;
+  --muted: #263240;
+
+  max-width: 84rem;
+  margin-inline: auto;
+  padding: 0 1.25rem 1.25rem;
+}
 
 .masthead {
   display: flex;
@@ -44,7 +52,7 @@ svg text { text-anchor: middle; dominant-baseline: central; font-variant-numeric
   .page { padding-inline: 0.6rem }
   .masthead h1 { font-size: 1.25rem }
   .masthead p { font-size: 0.9rem }
-  .bench { grid-template-columns: minmax(0, 1fr) }
+  .bench { grid-template-columns: minmax(0, 1fr); gap: 0.5rem }
   [role="tab"] small { display: none }
 }
 

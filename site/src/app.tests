@@ -112,3 +112,22 @@ test "a pull works with the sound on, and muting is remembered" {
   tab.reload()
   expect tab.attribute("Mute", "aria-pressed") == "true"
 }
+
+test "both screens fit a phone, with the two replays still side by side" {
+  tab = open_bench("axle.cccccccccccc.1x24")
+  tab.resize(360, 740)
+  tab.click("Coach")
+  expect not tab.overflows_horizontally(css("html"))
+  expect tab.bounding_box("Pull bolt 1").width >= 44.0
+  tab.visit("/#axle.cccccccccccc.1x24")
+  expect not tab.overflows_horizontally(css("html"))
+  expect tab.bounding_box(css(".yours")).y == tab.bounding_box(css(".model")).y
+}
+
+test "nothing that's pressed at random breaks the page" {
+  set_time_limit(3m)
+  tab = open_bench("gearbox.ccgcccrc.1x8-5x8")
+  tab.run_random_steps(60)
+  tab.visit("/#pump.ccgccc.1x24-2x40-i1")
+  tab.run_random_steps(30)
+}

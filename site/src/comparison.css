@@ -16,7 +16,7 @@
 .play { width: 6.2rem }
 .counter { min-width: 6rem; margin: 0; font-variant-numeric: tabular-nums }
 
-.sides { display: grid; grid-template-columns: repeat(auto-fit, minmax(min(100%, 28rem), 1fr)); gap: 0.8rem }
+.sides { display: grid; grid-template-columns: repeat(2, minmax(0, 1fr)); gap: 0.8rem }
 
 section {
   display: grid;
@@ -44,4 +44,17 @@ select { width: auto }
 
 @media (width < 76rem) {
   .caption { min-height: 2lh }
+}
+
+/* The two replays stay beside each other on a narrow screen, and each stacks its parts. */
+@media (width < 60rem) {
+  section { grid-template-columns: minmax(0, 1fr) }
+}
+
+@media (width < 34rem) {
+  .sides { gap: 0.35rem }
+  section { padding: 0.5rem; border-radius: 0.7rem }
+  header { flex-direction: column; align-items: start; gap: 0.2rem }
+  h3 { font-size: 0.95rem }
+  .caption { min-height: 4lh; font-size: 0.8rem }
 }

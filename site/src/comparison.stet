@@ -85,7 +85,7 @@ pub view Comparison(job: Assembly) {
     />
     <Side
       class="model"
-      title="Gradual crisscross, threads brushed"
+      title="Gradual crisscross"
       frames={@model}
       frame={@frame}
       followed={@followed}

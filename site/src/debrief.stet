@@ -16,7 +16,8 @@ pub view Debrief(job: Assembly) {
         <h2 tabindex="-1" autofocus>{headline(job)}</h2>
         <p>
           "The gasket needs {kilonewtons(seal.sealing_force)} kN all the way round. "
-          "Its weakest spot had {kilonewtons(seal.weakest_force(job.joint))} kN."
+          "Its weakest spot had {kilonewtons(seal.weakest_force(job.joint))} kN. "
+          "Beside your replay is the same part, brushed and tightened by the book."
         </p>
       </hgroup>
       <button class="ghost" on.click={await copy_link()}>

@@ -110,9 +110,10 @@ test "the debrief names the causes, and gives this cover's sequence" {
 
 test "a sealed cover is praised only if nothing was wrong with it" {
   tab = open_tab("/#pump.cccccc.{written_passes([1, 4, 2, 5, 3, 6], [8, 16, 24, 24, 24])}")
-  expect tab.texts(css("hgroup")).has(
-    "After 30 clicks, the water pump cover is sealed "
-      + "The gasket needs 12.0 kN all the way round. Its weakest spot had 14.0 kN."
+  expect tab.is_visible("After 30 clicks, the water pump cover is sealed")
+  expect tab.has_text(
+    css(".debrief"),
+    "needs 12.0 kN all the way round. Its weakest spot had 14.0 kN.",
   )
   expect tab.texts(css(".findings h3")) == ["Why it's sealed"]
   tab.visit("/#pump.cccccc.{written_passes([1, 2, 3, 4, 5, 6], [8, 16, 24, 24, 24])}")

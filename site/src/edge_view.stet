@@ -30,9 +30,7 @@ pub view EdgeView(joint: Joint) {
         <text x={spot.x + 16.0} y="87">"{position + 1}"</text>
       }
     </svg>
-    <figcaption>
-      "The rim from the side, unrolled. The blue gasket's squeeze is exaggerated."
-    </figcaption>
+    <figcaption>"The rim, unrolled. The blue gasket is drawn extra thick."</figcaption>
   </figure>
 }
 

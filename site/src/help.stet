@@ -21,7 +21,7 @@ pub view Help(on.close) {
       <li>
         <strong>"Bolts share a gasket. "</strong>
         "Pulling one squeezes it, so the bolts on each side lose a fifth or more of what it gains. "
-        "A bolt that turns again on the next pass had gone slack."
+        "If a bolt turns again at the same setting, that's why."
       </li>
       <li>
         <strong>"A gasket doesn't heal. "</strong>

@@ -7,5 +7,8 @@ circle { fill: var(--amber) }
 .followed { stroke: var(--amber); stroke-width: 2.5 }
 
 @media (width < 34rem) {
-  text { font-size: 17px }
+  text { display: none }
+  path, line { vector-effect: non-scaling-stroke }
+  .other { stroke-width: 0.6 }
+  .followed { stroke-width: 1.5 }
 }

@@ -65,12 +65,6 @@ label { flex: none }
   opacity: 0;
   filter: drop-shadow(0 8px 6px #0008);
   animation: swing var(--pull-time) ease-in-out, linger 1.3s;
-
-  .shaft { fill: #d5dbe1; stroke: #56616d; stroke-width: 1.5 }
-  .ratchet { fill: #2a323b; stroke: #8b96a2; stroke-width: 3 }
-  .collar { fill: #20262d }
-  .grip { fill: var(--amber) }
-  .knurl { stroke: #0004; stroke-width: 4; stroke-linecap: round }
 }
 
 .click-ring, .click-word { opacity: 0; animation: pop 0.7s var(--pull-time) ease-out }
@@ -94,5 +88,6 @@ label { flex: none }
   .stage { padding: 0.75rem 0.5rem }
   header { flex-wrap: wrap; justify-content: center; gap: 0.4rem 1.5rem }
   .commentary { flex-basis: 100%; order: 1; font-size: 0.9rem; text-align: center }
+  .key:not(.is-on) { display: none }
   .advice { box-sizing: content-box; width: calc(100% - 1.4rem); min-height: 2lh }
 }

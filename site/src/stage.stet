@@ -6,6 +6,7 @@ import ./joint { Bolt, Joint }
 import ./parts { Cover, Position }
 import ./ring
 import ./units
+import ./wrench { WrenchShape }
 import ./x_ray { XRay }
 
 pub view Stage() {
@@ -96,12 +97,7 @@ view Wrench(cover: Cover, swing: Swing) {
   <g transform="translate({ring.bolt_point(cover, swing.bolt).pair()})">
     <g transform="rotate({ring.bolt_angle(cover, swing.bolt) + 115.0})">
       <g class="wrench" style.--swing="{-swing.degrees}deg">
-        <rect class="shaft" x="20" y="-9" width="170" height="18" rx="4"/>
-        <circle class="shaft" r="31"/>
-        <circle class="ratchet" r="19"/>
-        <rect class="collar" x="150" y="-13" width="46" height="26" rx="4"/>
-        <rect class="grip" x="192" y="-16" width="104" height="32" rx="13"/>
-        <path class="knurl" d="M 214 -11 v 22 m 15 0 v -22 m 15 0 v 22 m 15 0 v -22 m 15 0 v 22"/>
+        <WrenchShape setting={swing.torque}/>
       </g>
     </g>
     <circle class="click-ring" r="34"/>

@@ -46,3 +46,13 @@ test "the bubble runs away from the low side, and comes back when the cover is l
   pull_bolts(tab, [1])
   expect bubble(tab) == ("0", "20")
 }
+
+test "each button lies over its own bolt, and the wrench swings as far as that turns" {
+  tab = open_bench("gearbox.cgcccccc.")
+  pull_bolts(tab, [2])
+  (button, washer) =
+    (tab.bounding_box("Pull bolt 2"), tab.bounding_box(css("g:nth-of-type(6) > .washer")))
+  expect (button.x + button.width / 2.0).is_near(washer.x + washer.width / 2.0, 1.0)
+  expect (button.y + button.height / 2.0).is_near(washer.y + washer.height / 2.0, 1.0)
+  expect tab.attribute(css(".wrench"), "style") == "--swing: -96deg;"
+}

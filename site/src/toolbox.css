@@ -9,7 +9,7 @@ section {
   background: var(--panel);
 }
 
-section.row { display: flex; justify-content: space-between }
+.inspection { display: flex; align-items: center; justify-content: space-between }
 h2 { margin: 0; font-size: 1rem }
 p { margin: 0 }
 
@@ -31,7 +31,12 @@ output small { display: inline; font-size: 1rem; font-weight: 400; color: var(--
 .segmented button { min-width: 3rem }
 input[type="range"] { width: 100% }
 
-/* On a phone, the wrench comes straight after the cover, so that both are in view. */
+@media (height < 47rem), (width < 52rem) {
+  .setting > svg { display: none }
+}
+
+/* On a phone, the tools go above and below the cover in the order that they're used. */
 @media (width < 52rem) {
-  .setting { order: -1 }
+  .toolbox { display: contents }
+  .work-order, .inspection { order: -1; padding-block: 0.55rem }
 }

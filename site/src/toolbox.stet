@@ -5,6 +5,7 @@ import ./inspector { Inspector }
 import ./leak_test { LeakTest }
 import ./parts
 import ./pull_list { PullList }
+import ./wrench { WrenchShape }
 
 const presets: List<Int> = [8, 16, 24]
 
@@ -37,7 +38,7 @@ view Inspection() {
   var is_open = false
   live inspected = bench.job.joint.bolts.count(bolt => bolt.is_inspected)
 
-  <section class="row">
+  <section class="inspection">
     <button on.click={@is_open = true}><Icon name={icons.search}/>"Inspect the threads"</button>
     <p class="muted">"{@inspected} of {bench.cover.bolt_count} inspected"</p>
   </section>
@@ -61,6 +62,7 @@ view WrenchSetting() {
         }
       </div>
     </div>
+    <svg viewBox="-30 -30 334 60" aria-hidden="true"><WrenchShape setting={bench.torque}/></svg>
     <input
       id="torque"
       type="range"
@@ -77,7 +79,7 @@ view Record() {
   <section class="record">
     <div class="row">
       <h2>"The record"</h2>
-      <p class="muted end">{bench.job.click_count().with_noun("click", "clicks")}</p>
+      <p class="muted">{bench.job.click_count().with_noun("click", "clicks")}</p>
     </div>
     if bench.job.steps.is_empty() {
       <p class="muted">"Every pull is written here, so that it can be replayed."</p>
