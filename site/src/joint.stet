@@ -68,18 +68,6 @@ pub fn Joint.after(self, step: Step) -> Joint {
 // The wrench turns the bolt until it clicks. That squeezes the gasket, so the bolts nearby relax.
 fn Joint.pulled(self, position: Position, torque: Torque) -> Joint {
   require position < @bolts.size
-  spec before = @bolts[position]
-  spec gained = result.bolts[position].force - before.force
-  claim result.cover == @cover
-  claim result.bolts[position].force == max(before.force, before.thread.force_at(torque))
-
-  // No other bolt gains anything, and one that's next to it loses its share of the gain.
-  claim every i, bolt in @bolts { i == position or result.bolts[i].force <= bolt.force }
-  claim every i, bolt in @bolts {
-    if i == (position + 1) % @bolts.size or position == (i + 1) % @bolts.size {
-      result.bolts[i].force == max(0, bolt.force - gained * @cover.next_percent / 100)
-    }
-  }
 
   bolt = @bolts[position]
   gain = max(0, bolt.thread.force_at(torque) - bolt.force)
@@ -118,6 +106,24 @@ fn Joint.refitted(self, position: Position, thread: Thread) -> Joint {
   var bolts = copy @bolts
   bolts[position] = Bolt { thread, is_inspected: true }
   Joint { ..copy self, bolts }
+}
+
+// A pull brings its own bolt up to the force that the setting gives on that thread. No other bolt
+// gains anything, and the one on each side loses its share of the gain, or else all that it had.
+pub proof fn a_pull_loosens_its_neighbors(joint: Joint, position: Position, torque: Torque) {
+  require position < joint.bolts.size
+
+  spec before = joint.bolts
+  spec after = joint.after(Step { bolt: position, act: :pull(torque) }).bolts
+  spec gain = after[position].force - before[position].force
+  claim after[position].force
+    == max(before[position].force, before[position].thread.force_at(torque))
+  claim every i, bolt in before { i == position or after[i].force <= bolt.force }
+  claim every i, bolt in before {
+    if i == (position + 1) % before.size or position == (i + 1) % before.size {
+      after[i].force == max(0, bolt.force - gain * joint.cover.next_percent / 100)
+    }
+  }
 }
 
 // Whatever the setting, dirt costs force, though the wrench clicks just the same.

@@ -1,5 +1,6 @@
-import ./helpers { clean_part, inspect, joint_after, part_with, passes, pull }
+import ./helpers { any_job, clean_part, inspect, joint_after, part_with, passes, pull }
 import ./joint { Step }
+import ./parts { Cover, Thread, Torque }
 
 const circle: List<Int> = [1, 2, 3, 4, 5, 6, 7, 8]
 const star: List<Int> = [1, 5, 3, 7, 2, 6, 4, 8]
@@ -55,4 +56,25 @@ test "a bolt can come out of a finished cover and go back without harm" {
 
 test "a spot that's one newton short doesn't hold the test pressure" {
   expect [0, 6000, 11_999, 12_000, 25_000].map(pressure_held) == [0, 15, 29, 30, 30]
+}
+
+test "a click that turns nothing changes nothing on the gasket" (
+  cover: Cover,
+  threads: List<Thread>,
+  steps: List<Step>,
+  torque: Torque,
+) {
+  pulled = any_job(cover, threads, steps + [pull(1, torque)]).joint
+  expect spot_forces(pulled.after(pull(1, torque))) == spot_forces(pulled)
+}
+
+test "a sequence that's turned or mirrored round the ring gives the same seal" (
+  cover: Cover,
+  steps: List<Step>,
+) {
+  job = any_job(cover, [], steps)
+  turned = job.steps.map(step => Step { ..step, bolt: (step.bolt + 1) % cover.bolt_count })
+  mirrored = job.steps.map(step => Step { ..step, bolt: cover.bolt_count - 1 - step.bolt })
+  moved = joint_after(job.part, each(turned, mirrored))
+  expect spot_forces(moved).sorted() == spot_forces(job.joint).sorted()
 }
