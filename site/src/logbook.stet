@@ -1,5 +1,6 @@
 // The covers that have been leak tested in this browser. Only their records are kept.
 import fields
+import json { Json }
 import storage
 import extra/data_table
 import ./assembly { Assembly }
@@ -14,18 +15,21 @@ data Entry { record: Text, cover: Text, clicks: Int, weakest: Int, is_sealed: Bo
 Entry is fields.Fields
 
 // The newest is first.
-live records = storage.slot("logbook", List<Text>())
+data Saved { records: List<Text> = [] }
+Saved is Json
+
+live saved = storage.slot("logbook", Saved {})
 
 pub fn add(job: Assembly) {
   record = record_text.write(job)
-  @records.change(all => {
-    all.retain(other => other != record)
-    all.insert(0, record)
-    if all.size > most_entries { all.truncate(most_entries) }
+  @saved.change(it => {
+    it.records.retain(other => other != record)
+    it.records.insert(0, record)
+    if it.records.size > most_entries { it.records.truncate(most_entries) }
   })
 }
 
-pub fn has(job: Assembly) -> Bool { @records.value.has(record_text.write(job)) }
+pub fn has(job: Assembly) -> Bool { @saved.value.records.has(record_text.write(job)) }
 
 fn entry_for(record: Str) -> Entry? {
   job = try record_text.read(record)
@@ -39,7 +43,7 @@ fn entry_for(record: Str) -> Entry? {
 }
 
 pub view Logbook() {
-  live entries = @records.value.filter_map(record => entry_for(record))
+  live entries = @saved.value.records.filter_map(record => entry_for(record))
   live columns = [
     data_table.column("cover", "Cover"),
     data_table.column("is_sealed", "Result"),

@@ -37,7 +37,7 @@ test "a cover that's been tested is scrapped without a question, and can still b
 test "the logbook keeps twenty tests, and skips one that it can't read" {
   tab = open_bench("pump.cccccc.")
   earlier = List.filled_by(19, i => "gearbox.cccccccc.1x{i + 4}")
-  tab.store(:local, "logbook", json.encode(["nonsense"] + earlier))
+  tab.store(:local, "logbook", json.encode(Saved { records: ["nonsense"] + earlier }))
   test_and_return(tab)
   expect tab.count(css(".logbook a")) == 19
   expect not (tab.stored(:local, "logbook") else "1x22").contains("1x22")
