@@ -132,7 +132,7 @@ view Side(title: Str, frames: List<Frame>, frame: Int, followed: Int, scale: Sca
         positions={playback.recent_pulls(frames[..=@index], @now.joint.bolts.size)}
       />
     </svg>
-    <ForceBars joint={@now.joint}/>
+    <ForceBars joint={@now.joint} scale={scale.force}/>
     <HistoryChart frames={frames} index={@index} followed={followed} scale={scale}/>
     <p class="caption">{@now.caption()}</p>
   </section>

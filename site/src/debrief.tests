@@ -126,3 +126,13 @@ test "the copied link holds the whole record" {
   tab.click("Copy link")
   expect (tab.copied() else "").starts_with("http") and (tab.copied() else "").ends_with(round_once)
 }
+
+test "both sides' bars are to the same scale, even if one was tightened far harder" {
+  tab = open_tab("/#pump.cccccc.1x40")
+  tab.type("Step", "1")
+  widths = ["yours", "model"].map(side => {
+    tab.attribute(css(".{side} li:first-child .actual"), "style") else ""
+  })
+
+  expect widths == ["width: 100%;", "width: 20%;"]
+}

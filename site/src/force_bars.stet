@@ -1,13 +1,10 @@
 // A bar for each bolt, as long as the force that its click promised, split by where that went.
 import ./findings
 import ./joint { Joint }
-import ./parts
 import ./units { kilonewtons }
 
-pub view ForceBars(joint: Joint) {
-  live scale =
-    max(parts.specified_force, joint.bolts.map(bolt => findings.ledger(bolt).promised).max() else 0)
-
+// `scale` is the force that fills a bar.
+pub view ForceBars(joint: Joint, scale: Int) {
   <div class="bars">
     <ol aria-label="The force in each bolt, in kN">
       for position, bolt in joint.bolts key position {
@@ -15,9 +12,9 @@ pub view ForceBars(joint: Joint) {
         <li>
           <b>"{position + 1}"</b>
           <span class="track">
-            <i class="actual" style.width="{100 * ledger.actual / @scale}%"></i>
-            <i class="relaxed" style.width="{100 * ledger.relaxed / @scale}%"></i>
-            <i class="absorbed" style.width="{100 * ledger.absorbed / @scale}%"></i>
+            <i class="actual" style.width="{100 * ledger.actual / scale}%"></i>
+            <i class="relaxed" style.width="{100 * ledger.relaxed / scale}%"></i>
+            <i class="absorbed" style.width="{100 * ledger.absorbed / scale}%"></i>
           </span>
           <span class="figure">{kilonewtons(ledger.actual)}</span>
         </li>

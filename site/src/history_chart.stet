@@ -1,4 +1,5 @@
 // The force in every bolt, step by step. Each pull is a rise, and each neighbor's pull is a fall.
+import ./findings
 import ./parts
 import ./playback { Frame }
 
@@ -7,14 +8,14 @@ const right = 590.0
 const floor = 98.0
 const ceiling = 8.0
 
-// Both sides of the debrief share one of these, so that their charts can be compared by eye.
+// Both sides of the debrief share one of these, so that they can be compared by eye.
 pub data Scale { steps: Int, force: Int } where steps > 0 and force > 0
 
 pub fn scale_for(yours: [Frame], model: [Frame]) -> Scale {
-  forces = yours.flat_map(frame => frame.joint.forces())
+  promises = yours.flat_map(frame => frame.joint.bolts.map(bolt => findings.ledger(bolt).promised))
   Scale {
     steps: max(yours.size, model.size) - 1,
-    force: max(parts.specified_force, forces.max() else 0),
+    force: max(parts.specified_force, promises.max() else 0),
   }
 }
 
