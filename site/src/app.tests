@@ -131,3 +131,11 @@ test "nothing that's pressed at random breaks the page" {
   tab.visit("/#pump.ccgccc.1x24-2x40-i1")
   tab.run_random_steps(30)
 }
+
+test "a key that's held down pulls its bolt once" {
+  tab = open_bench("pump.cccccc.")
+  tab.key_down("1")
+  tab.key_repeat("1")
+  tab.key_up("1")
+  expect tab.is_visible("1 click")
+}

@@ -36,6 +36,10 @@ test "both sides show the same step, and the shorter waits for the other" {
   expect tab.texts(css(".yours .figure")) == ["12.0", "15.0", "0.0", "0.0", "0.0", "0.0"]
   expect tab.texts(css(".model .figure")) == ["5.0", "0.0", "0.0", "5.0", "0.0", "0.0"]
   expect tab.texts(css(".badge")) == ["Tightening", "Tightening"]
+  expect tab.texts(css(".caption")) == [
+    "Click 2: bolt 2 at 24 N·m gains 15.0 kN, and takes 3.0 kN from its neighbors.",
+    "Click 2: bolt 4 at 8 N·m gains 5.0 kN.",
+  ]
   expect tab.attribute(css(".model .trail"), "d") == "M 0.0 -76.0 L 0.0 76.0"
   tab.type("Step", "7")
   expect tab.texts(css(".yours .figure")) == ["8.0", "11.8", "6.0", "11.4", "12.0", "15.0"]

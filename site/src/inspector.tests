@@ -12,7 +12,9 @@ test "a dirty thread is found and brushed, and then its bolt turns the full amou
   expect not tab.is_visible("Brush it")
   tab.click("Next bolt")
   expect finding(tab) == "There's casting sand packed into the thread."
+  expect tab.count(css(".dirt.gritty:not(.brushed)")) == 1
   tab.click("Brush it")
+  expect tab.count(css(".dirt.brushed")) == 1
   expect finding(tab) == "The thread is bright, with a light film of oil."
   expect tab.is_focused("Next bolt")
   tab.click("Next bolt")

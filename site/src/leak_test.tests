@@ -33,6 +33,7 @@ test "bubbles come only from beside the dirty bolt, once the pressure is high en
   // Under bolt 3 there's (15,000 + 4 × 9,600 + 15,000) / 6 = 11,400 N, and 12,000 holds 3 bar.
   expect tab.is_visible("The wrench clicked 36 times, but the gasket held only 2.8 bar.")
   expect tab.texts(css(".reading")) == ["3.0 bar"]
+  expect tab.attribute(css(".pointer"), "style") == "rotate: 60deg;"
   expect tab.count(css(".leak")) == 3
   expect tab.count(css(`[data-spot="3"], [data-spot="4"], [data-spot="5"]`)) == 3
 }

@@ -56,3 +56,20 @@ test "each button lies over its own bolt, and the wrench swings as far as that t
   expect (button.y + button.height / 2.0).is_near(washer.y + washer.height / 2.0, 1.0)
   expect tab.attribute(css(".wrench"), "style") == "--swing: -96deg;"
 }
+
+test "a dial and the gasket's band are drawn in proportion to their forces" {
+  tab = open_bench("pump.cccccc.1x8")
+  tab.click("X-ray")
+
+  // The bolt has a third of 15 kN. The gasket under it has 3,333 N, and 12,000 fills its 26 units.
+  expect tab.count(css(`.needle[style*="dashoffset: 67px"]`)) == 1
+  expect tab.count(css(`.spot[style*="width: 7.22"]`)) == 1
+}
+
+test "a pinched gasket leaves a gap under the cover" {
+  tab = open_bench("gearbox.cccccccc.1x24")
+
+  // Under bolt 1 the cover rests as if on 10,000 N, and the gasket as if on 5,437 more.
+  expect (tab.attribute(css("path.cover"), "d") else "").contains("L 45 55.0")
+  expect gasket_outline(tab).contains("L 45 58.6")
+}
