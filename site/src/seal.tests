@@ -78,3 +78,9 @@ test "a sequence that's turned or mirrored round the ring gives the same seal" (
   moved = joint_after(job.part, each(turned, mirrored))
   expect spot_forces(moved).sorted() == spot_forces(job.joint).sorted()
 }
+
+test "the six-bolt cover forgives a gradual circle, and the twelve-bolt one doesn't" {
+  expect is_sealed(joint_after(clean_part(:pump), passes(circle[..6], gradually)))
+  twelve = passes(circle + [9, 10, 11, 12], gradually + List.filled(10, 24))
+  expect not is_sealed(joint_after(clean_part(:axle), twelve))
+}
