@@ -27,7 +27,7 @@ The crisscross isn't the only sequence that seals. The six-bolt cover forgives a
 
 These are proved, for calls that return:
 
-- **A bolt's clamping force is never negative,** and never more than its best click gave it.
+- **A bolt's clamping force is never negative.**
 - **The record is complete, and replaying it gives identical forces.** A cover's state is always what its recorded steps make of a fresh part, and a replay passes through each of those states.
 - **The seal is judged by force.** A cover passes exactly when every spot on the gasket has 12 kN, and two covers with the same bolt forces and the same damage get the same verdict, whatever their wrenches did. A cover with any bolt under 5 kN fails. One with an unharmed gasket and every bolt at 13 kN or more passes.
 - A pull raises no bolt but its own, and the bolt on each side loses its share. A dirty thread gives less force than a clean one at every setting. No step mends a gasket.

@@ -38,9 +38,7 @@ pub fn from_record(part: Part, steps: [Step]) -> Assembly? {
   claim if result is some(built) { built.part == part and built.steps == steps }
 
   var assembly = Assembly(part)
-  for i, step in steps {
-    invariant assembly.part == part and assembly.steps == steps[..i]
-
+  for step in steps {
     if step.bolt >= part.cover.bolt_count { return none }
     assembly.perform(step)
   }

@@ -71,7 +71,6 @@ pub proof fn a_loose_bolt_never_passes(joint: Joint, position: Int) {
   require 0 <= position < joint.bolts.size and joint.bolts[position].force < 5000
   claim not is_sealed(joint)
 
-  prove under(joint, position) < sealing_force
   prove if spot_forces(joint) returns forces { forces[2 * position] < sealing_force }
 }
 
