@@ -84,6 +84,11 @@ label { flex: none }
 @keyframes linger { 0%, 70% { opacity: 1 } }
 @keyframes pop { 0%, 45% { opacity: 1 } to { scale: 1.45 } }
 
+/* The commentary may wrap here, and the bolts mustn't move under the pointer when it does. */
+@media (52rem <= width < 72rem) {
+  .commentary { min-height: 2lh }
+}
+
 @media (width < 52rem) {
   .stage { padding: 0.75rem 0.5rem }
   header { flex-wrap: wrap; justify-content: center; gap: 0.4rem 1.5rem }
