@@ -1,23 +1,36 @@
 // Talks a learner through the gradual crisscross, from wherever their job has got to.
 import ./assembly { Assembly }
 import ./crisscross { Pull }
+import ./joint { Joint }
 import ./parts { Position, Torque }
+import ./seal
 
-pub type Advice = scrap | inspect(Position) | brush(Position) | set_wrench(Pull) | pull(Pull) | test
+pub type Advice =
+  | scrap
+  | inspect(Position)
+  | brush(Position)
+  | back_out(Position)
+  | set_wrench(Pull)
+  | pull(Pull)
+  | test
 
 pub fn advise(job: Assembly, setting: Torque) -> Advice {
-  if job.joint.damage.any(damage => damage.loss() > 0) { return :scrap }
+  if job.joint.is_damaged() { return :scrap }
   for position, bolt in job.joint.bolts {
     if not bolt.is_inspected { return :inspect(position) }
     if bolt.thread != :clean { return :brush(position) }
   }
 
-  next = next_pull(job) else return :test
+  // A stray pull can do no harm by itself, and still leave the cover so that the next one does.
+  // Backing bolts out is always safe, and the crisscross suits a cover on which they're all loose.
+  rest = pulls_left(job)
+  if not ends_well(job.joint, rest) { return :back_out(latest_tight_bolt(job)) }
+  next = rest.first() else return :test
   if next.torque == setting { :pull(next) } else { :set_wrench(next) }
 }
 
 // A pull that's out of turn doesn't count, and the sequence starts over if a bolt is taken out.
-fn next_pull(job: Assembly) -> Pull? {
+fn pulls_left(job: Assembly) -> List<Pull> {
   wanted = crisscross.pulls(job.part.cover)
   var done = 0
   for step in job.steps {
@@ -28,7 +41,19 @@ fn next_pull(job: Assembly) -> Pull? {
     }
   }
 
-  wanted.get(done)
+  wanted[done..]
+}
+
+// Tries the pulls on a copy of the joint.
+fn ends_well(joint: Joint, pulls: [Pull]) -> Bool {
+  var trial = copy joint
+  for pull in pulls { trial = trial.after(pull.step()) }
+  not trial.is_damaged() and seal.is_sealed(trial)
+}
+
+fn latest_tight_bolt(job: Assembly) -> Position {
+  latest = job.steps.last_where(step => job.joint.bolts[step.bolt].is_tightened())
+  latest?.bolt else panic("the crisscross seals a cover whose bolts are all clean and loose")
 }
 
 pub fn Advice.words(self) -> Text {
@@ -36,6 +61,8 @@ pub fn Advice.words(self) -> Text {
     :scrap => "This gasket is damaged, and no sequence will mend it. Take a fresh part."
     :inspect(position) => "Inspect every thread first. You haven't seen bolt {position + 1}."
     :brush(position) => "Bolt {position + 1} is dirty. Inspect it again, and brush it."
+    :back_out(position) =>
+      "The crisscross isn't safe from here. Inspect bolt {position + 1} again, and back it out."
     :set_wrench(next) => "{name_pass(next)} Set the wrench to {next.torque} N·m."
     :pull(next) => "{name_pass(next)} Pull bolt {next.bolt + 1}."
     :test => "That's every pass. Run the leak test."

@@ -1,4 +1,5 @@
 import test_tabs { BrowserTab, css, wait }
+import ./gasket { Damage }
 import ./helpers { any_job, assembled, clean_part, inspect, pull }
 import ./joint { Step }
 import ./page_helpers { open_bench }
@@ -8,16 +9,18 @@ import ./seal
 // Does as the coach says, and returns the advice that ended the job.
 fn obey(edit job: Assembly) -> Advice {
   var setting: Torque = 24
-  loop {
+  for _ in 0..200 {
     advice = advise(job, setting)
     match advice {
-      :inspect(bolt) => job.perform(Step { bolt, act: :inspect })
+      :inspect(bolt) | :back_out(bolt) => job.perform(Step { bolt, act: :inspect })
       :brush(bolt) => job.perform(Step { bolt, act: :brush })
       :set_wrench(next) => setting = next.torque
       :pull(next) => job.perform(Step { bolt: next.bolt, act: :pull(setting) })
       :scrap | :test => return advice
     }
   }
+
+  panic("the coach never finishes")
 }
 
 test "obeying the coach seals any fresh part" (cover: Cover, threads: List<Thread>) {
@@ -25,13 +28,73 @@ test "obeying the coach seals any fresh part" (cover: Cover, threads: List<Threa
   expect obey(edit job) == :test and seal.is_sealed(job.joint)
 }
 
-test "after any start, the coach ends with a sealed cover or says to scrap it" (
+fn is_harmed(job: Assembly) -> Bool { job.joint.damage.any(damage => damage != Damage {}) }
+
+// The coach may give up only on a gasket that was harmed before it was asked.
+fn expect_rescue(start: Assembly) {
+  var job = copy start
+  ending = obey(edit job)
+  if is_harmed(start) {
+    expect ending == :scrap and job == start
+  } else {
+    expect ending == :test and seal.is_sealed(job.joint) and not is_harmed(job)
+  }
+}
+
+fn inspected(cover: Cover, steps: [Step]) -> Assembly {
+  assembled(clean_part(cover), List.filled_by(cover.bolt_count, i => inspect(i + 1)) + steps)
+}
+
+test "after any start, the coach seals the cover unless the gasket was already harmed" (
   cover: Cover,
   threads: List<Thread>,
   steps: List<Step>,
 ) {
-  var job = any_job(cover, threads, steps)
-  expect obey(edit job) == :scrap or seal.is_sealed(job.joint)
+  expect_rescue(any_job(cover, threads, steps))
+}
+
+test "the coach rescues a cover from any one stray pull, wherever in the crisscross it comes" {
+  set_time_limit(3m)
+  cover = each(Cover.pump, Cover.gearbox, Cover.axle)
+  book = crisscross.pulls(cover).map(it => it.step())
+  for done in 0..=book.size {
+    for number in 1..=cover.bolt_count {
+      for torque in [8, 16, 28] {
+        expect_rescue(inspected(cover, book[..done] + [pull(number, torque)]))
+      }
+    }
+  }
+}
+
+type Nudge = Int where 4 <= it <= 11
+
+// Most generated steps harm the gasket at once, so these only ever add a little to a bolt.
+test "the coach rescues a cover from any run of pulls that has done no harm yet" (
+  cover: Cover,
+  nudges: List<(Position, Nudge)>,
+) {
+  var job = inspected(cover, [])
+  for (position, nudge) in nudges {
+    bolt = position % cover.bolt_count
+    var tried = copy job
+    tried.perform(pull(bolt + 1, min(40, job.joint.bolts[bolt].clicked_at + nudge)))
+    if not is_harmed(tried) { job = tried }
+  }
+
+  expect_rescue(job)
+}
+
+test "the coach has a stray bolt backed out, if pulling the one beside it would pinch the gasket" {
+  job = inspected(:gearbox, [pull(2, 8)])
+  expect not is_harmed(job) and is_harmed(inspected(:gearbox, [pull(2, 8), pull(1, 8)]))
+  expect advise(job, 8).words()
+    == "The crisscross isn't safe from here. Inspect bolt 2 again, and back it out."
+  expect_rescue(job)
+}
+
+test "the latest pull is the first to be undone" {
+  job = inspected(:axle, [pull(1, 8), pull(7, 8), pull(5, 8)])
+  expect advise(job, 8) == :back_out(4)
 }
 
 fn words_after(steps: [Step]) -> Text {
@@ -67,6 +130,19 @@ test "the coach points at a bolt only once the wrench is set for it" with test_t
   tab.click("Run the leak test")
   wait(3s)
   expect tab.is_visible("It's sealed")
+}
+
+test "the magnifier opens on the bolt that the coach wants backed out" with test_tabs {
+  tab = open_bench("gearbox.cccccccc.i1-i2-i3-i4-i5-i6-i7-i8-2x8")
+  tab.click("Coach")
+  tab.click("8 N·m")
+  expect advice_on(tab).ends_with("Inspect bolt 2 again, and back it out.")
+  expect tab.count(css(".bolt.next")) == 0
+  tab.click("Inspect the threads")
+  expect tab.is_visible("Bolt 2 under the magnifier")
+  tab.click("Back it out")
+  tab.click("Done")
+  expect advice_on(tab) == "Pass 1 of 5, to seat the gasket. Pull bolt 1."
 }
 
 test "a debrief leads to a coached try, but asks before it scraps other work" with test_tabs {

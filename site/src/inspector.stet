@@ -18,8 +18,13 @@ pub view Inspector(on.close) {
     if not bolt.is_tightened() and not bolt.is_inspected { bench.inspect(chosen) }
   }
 
+  fn first_to_show() -> Position {
+    if bench.advice is some(:back_out(wanted)) { return wanted }
+    @bolts.find_where(bolt => needs_attention(bolt)) else 0
+  }
+
   <dialog.Dialog class="inspector" aria-label="Inspect the threads" on.close={on.close()}>
-    <h2 on.mount={look_at(@bolts.find_where(bolt => needs_attention(bolt)) else 0)}>
+    <h2 on.mount={look_at(first_to_show())}>
       "Bolt {@position + 1} under the magnifier"
     </h2>
     <tabs.Tabs

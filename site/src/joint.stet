@@ -50,6 +50,8 @@ pub fn Joint.forces(self) -> List<Int> {
   @bolts.map(bolt => bolt.force)
 }
 
+pub fn Joint.is_damaged(self) -> Bool { @damage.any(damage => damage.loss() > 0) }
+
 // A step for a bolt that this cover doesn't have changes nothing.
 pub fn Joint.after(self, step: Step) -> Joint {
   claim result.cover == @cover
