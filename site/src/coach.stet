@@ -1,6 +1,7 @@
 // Talks a learner through the gradual crisscross, from wherever their job has got to.
 import ./assembly { Assembly }
 import ./crisscross { Pull }
+import ./gasket { Damage }
 import ./joint { Joint }
 import ./parts { Position, Torque }
 import ./seal
@@ -15,6 +16,18 @@ pub type Advice =
   | test
 
 pub fn advise(job: Assembly, setting: Torque) -> Advice {
+  // It gives up on a cover exactly when the gasket is already harmed.
+  claim (result == :scrap) == any damage in job.joint.damage { damage != Damage {} }
+
+  // No pull that it asks for harms the gasket.
+  claim if result is :pull(next) { next.torque == setting and is_harmless(job.joint, next) }
+
+  // It never sends a cover to a leak test that it would fail.
+  claim if result == :test { seal.is_sealed(job.joint) }
+
+  // It has a bolt backed out only if that bolt is tight.
+  claim if result is :back_out(bolt) { job.joint.bolts[bolt].is_tightened() }
+
   if job.joint.is_damaged() { return :scrap }
   for position, bolt in job.joint.bolts {
     if not bolt.is_inspected { return :inspect(position) }
@@ -27,6 +40,12 @@ pub fn advise(job: Assembly, setting: Torque) -> Advice {
   if not ends_well(job.joint, rest) { return :back_out(latest_tight_bolt(job)) }
   next = rest.first() else return :test
   if next.torque == setting { :pull(next) } else { :set_wrench(next) }
+}
+
+spec fn is_harmless(joint: Joint, pull: Pull) -> Bool {
+  if joint.after(pull.step()) returns pulled {
+    every damage in pulled.damage { damage == Damage {} }
+  }
 }
 
 // A pull that's out of turn doesn't count, and the sequence starts over if a bolt is taken out.
@@ -46,9 +65,18 @@ fn pulls_left(job: Assembly) -> List<Pull> {
 
 // Tries the pulls on a copy of the joint.
 fn ends_well(joint: Joint, pulls: [Pull]) -> Bool {
+  claim if result and pulls.first() is some(next) { is_harmless(joint, next) }
+  claim if result and pulls.is_empty() { seal.is_sealed(joint) }
+
   var trial = copy joint
-  for pull in pulls { trial = trial.after(pull.step()) }
-  not trial.is_damaged() and seal.is_sealed(trial)
+  for done, pull in pulls {
+    invariant if done == 0 { trial == joint } else { is_harmless(joint, pulls[0]) }
+
+    trial = trial.after(pull.step())
+    if trial.is_damaged() { return false }
+  }
+
+  seal.is_sealed(trial)
 }
 
 fn latest_tight_bolt(job: Assembly) -> Position {

@@ -24,9 +24,7 @@ pub view Inspector(on.close) {
   }
 
   <dialog.Dialog class="inspector" aria-label="Inspect the threads" on.close={on.close()}>
-    <h2 on.mount={look_at(first_to_show())}>
-      "Bolt {@position + 1} under the magnifier"
-    </h2>
+    <h2 on.mount={look_at(first_to_show())}>"Bolt {@position + 1} under the magnifier"</h2>
     <tabs.Tabs
       id="threads"
       aria-label="Bolts"

@@ -59,6 +59,9 @@ pub fn Joint.after(self, step: Step) -> Joint {
   // Nothing mends a gasket.
   claim every i, damage in @damage { result.damage[i].loss() >= damage.loss() }
 
+  // Only a pull can harm one.
+  claim if step.act is not :pull(_) { result.damage == @damage }
+
   if step.bolt >= @bolts.size { return self }
   match step.act {
     :pull(torque) => @pulled(step.bolt, torque)
