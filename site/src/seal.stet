@@ -1,4 +1,5 @@
 // The leak test. It's judged from the force on the gasket, and never looks at the wrench.
+import ./gasket { Damage }
 import ./joint { Joint }
 
 // The gasket holds the test pressure wherever it's pressed with at least this force.
@@ -41,7 +42,7 @@ fn beyond(joint: Joint, position: Int) -> Int {
 }
 
 pub fn is_sealed(joint: Joint) -> Bool {
-  claim result == every force in spot_forces(joint) { force >= sealing_force }
+  claim result == every force in spot_forces(joint) { force >= 12_000 }
 
   pressure_held(weakest_force(joint)) == test_pressure
 }
@@ -55,7 +56,52 @@ pub fn weakest_force(joint: Joint) -> Int {
 
 // The pressure that a spot holds before it starts to bubble, up to that of the test.
 pub fn pressure_held(force: Int) -> Int {
+  // The tank shows bubbles at just the spots that fail the test.
+  claim (result < test_pressure) == (force < 12_000)
+
   min(test_pressure, force * test_pressure / sealing_force)
+}
+
+// These are README.md's rules for the force at each spot. They share nothing with the code above.
+spec fn bolt_at(joint: Joint, position: Int) -> Int {
+  joint.bolts[position.floor_mod(joint.bolts.size)].force
+}
+
+spec fn harm_at(joint: Joint, position: Int) -> Int {
+  damage = joint.damage[position.floor_mod(joint.damage.size)]
+  max(damage.pinched, damage.crushed)
+}
+
+pub proof fn each_spot_follows_the_rule(joint: Joint, i: Int) {
+  require 0 <= i < joint.bolts.size
+
+  spec shared = (bolt_at(joint, i - 1) + 4 * bolt_at(joint, i) + bolt_at(joint, i + 1)) / 6
+  claim spot_forces(joint)[2 * i] == max(0, shared - harm_at(joint, i))
+
+  spec bowed = (bolt_at(joint, i) + bolt_at(joint, i + 1)) * 95 / 200
+  spec harm_between = (harm_at(joint, i) + harm_at(joint, i + 1)) / 2
+  claim spot_forces(joint)[2 * i + 1] == max(0, bowed - harm_between)
+}
+
+// Whatever that rule is, force can't come from nowhere.
+pub proof fn a_spot_gets_no_more_than_its_bolts_give(joint: Joint, i: Int) {
+  require 0 <= i < joint.bolts.size
+
+  spec strongest = max(bolt_at(joint, i - 1), max(bolt_at(joint, i), bolt_at(joint, i + 1)))
+  claim spot_forces(joint)[2 * i] <= strongest
+  claim 2 * spot_forces(joint)[2 * i + 1] <= bolt_at(joint, i) + bolt_at(joint, i + 1)
+}
+
+// Damage only ever lowers the force at a spot, and so does a looser bolt.
+pub proof fn a_worse_joint_never_seals_better(worse: Joint, better: Joint) {
+  require worse.cover == better.cover
+  require every i, bolt in worse.bolts { bolt.force <= better.bolts[i].force }
+  require every i, damage in worse.damage {
+    damage.pinched >= better.damage[i].pinched and damage.crushed >= better.damage[i].crushed
+  }
+
+  claim every spot, force in spot_forces(worse) { force <= spot_forces(better)[spot] }
+  claim if is_sealed(worse) { is_sealed(better) }
 }
 
 // Two joints with the same forces and the same gasket get the same verdict, whatever their
@@ -77,6 +123,6 @@ pub proof fn a_loose_bolt_never_passes(joint: Joint, position: Int) {
 // Nor is a good cover scrapped.
 pub proof fn a_sound_joint_always_passes(joint: Joint) {
   require every bolt in joint.bolts { bolt.force >= 13_000 }
-  require every damage in joint.damage { damage.loss() == 0 }
+  require every damage in joint.damage { damage == Damage {} }
   claim is_sealed(joint)
 }
