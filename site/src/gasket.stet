@@ -23,8 +23,15 @@ pub fn Damage.loss(self) -> Int { max(@pinched, @crushed) }
 // How hard the cover leans toward a bolt, which is the force on that side of the ring less the
 // force on the other, with each bolt weighted by its leverage.
 pub fn lean_toward(cover: Cover, forces: [Int], position: Int) -> Int {
+  require forces.size == cover.bolt_count and 0 <= position < forces.size
+  claim result == lean_by_rule(forces, position)
+
   var lean = 0
   for i, force in forces {
+    invariant lean == range_list(0, i).sum(other => moment(forces, other, position))
+
+    prove cosines[cover.distance(i, position) * 24 / cover.bolt_count]
+      == leverage((i - position).abs() * 360 / forces.size)
     lean += force * cosines[cover.distance(i, position) * 24 / cover.bolt_count]
   }
 
@@ -33,7 +40,10 @@ pub fn lean_toward(cover: Cover, forces: [Int], position: Int) -> Int {
 
 // The damage under a bolt once a pull has changed the ring's forces from `before` to `after`.
 pub fn Damage.after_pull(self, cover: Cover, position: Int, before: [Int], after: [Int]) -> Damage {
+  require before.size == after.size == cover.bolt_count and 0 <= position < after.size
   claim result.pinched >= @pinched and result.crushed >= @crushed
+  claim result.pinched == min(25_000, max(@pinched, pinch_by_rule(before, after, position)))
+  claim result.crushed == min(25_000, max(@crushed, crush_by_rule(after[position])))
 
   Damage {
     pinched: pinch(cover, position, before, after).clamp(@pinched, total_loss),
@@ -47,4 +57,37 @@ fn pinch(cover: Cover, position: Int, before: [Int], after: [Int]) -> Int {
   if lean <= lean_toward(cover, before, position) { return 0 }
   steadying = after.sum() * 2 / (3 * cover.bolt_count)
   (lean - steadying - safe_lean) * 3 / 4
+}
+
+// These are README.md's rules for a pinch and a crush. They share nothing with the code above.
+pub spec fn pinch_by_rule(before: [Int], after: [Int], position: Int) -> Int {
+  lean = lean_by_rule(after, position)
+  limit = 6500 + 2 * after.sum() / (3 * after.size)
+  if lean > lean_by_rule(before, position) and lean > limit { 3 * (lean - limit) / 4 } else { 0 }
+}
+
+pub spec fn crush_by_rule(force: Int) -> Int {
+  if force > 18_000 { 4 * (force - 18_000) } else { 0 }
+}
+
+pub spec fn lean_by_rule(forces: [Int], position: Int) -> Int {
+  range_list(0, forces.size).sum(other => moment(forces, other, position)) / 1000
+}
+
+spec fn moment(forces: [Int], other: Int, position: Int) -> Int {
+  forces[other] * leverage((other - position).abs() * 360 / forces.size)
+}
+
+spec fn leverage(degrees: Int) -> Int {
+  match degrees {
+    0 => 1000
+    30 | 330 => 866
+    45 | 315 => 707
+    60 | 300 => 500
+    120 | 240 => -500
+    135 | 225 => -707
+    150 | 210 => -866
+    180 => -1000
+    else => 0
+  }
 }

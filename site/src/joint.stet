@@ -36,6 +36,7 @@ pub type Joint {
 pub fn Joint.new(part: Part) -> Joint {
   claim result.cover == part.cover
   claim every i, bolt in result.bolts { bolt == Bolt { thread: part.threads[i] } }
+  claim every damage in result.damage { damage == Damage {} }
 
   Joint {
     cover: part.cover,
@@ -46,6 +47,7 @@ pub fn Joint.new(part: Part) -> Joint {
 
 pub fn Joint.forces(self) -> List<Int> {
   claim every force in result { force >= 0 }
+  claim result.size == @bolts.size and every i, bolt in @bolts { result[i] == bolt.force }
 
   @bolts.map(bolt => bolt.force)
 }
@@ -129,6 +131,67 @@ pub proof fn a_pull_loosens_its_neighbors(joint: Joint, position: Position, torq
       after[i].force == max(0, bolt.force - gain * joint.cover.next_percent / 100)
     }
   }
+}
+
+// The rest of that rule, with README.md's figures written out.
+pub proof fn a_pull_follows_the_rule(joint: Joint, position: Position, torque: Torque, other: Int) {
+  require position < joint.bolts.size and 0 <= other < joint.bolts.size and other != position
+
+  spec before = joint.bolts
+  spec after = joint.after(Step { bolt: position, act: :pull(torque) }).bolts
+  spec rate = match before[position].thread {
+    :clean => 625
+    :gritty => 400
+    :rusty => 325
+  }
+
+  claim after[position].force == max(before[position].force, torque * rate)
+
+  spec gain = after[position].force - before[position].force
+  spec percent = percent_lost(before.size, (other - position).abs())
+  claim after[other].force == max(0, before[other].force - gain * percent / 100)
+  claim every i, bolt in before { after[i].thread == bolt.thread }
+}
+
+spec fn percent_lost(bolt_count: Int, places_on: Int) -> Int {
+  match (bolt_count, places_on) {
+    (6, 1 | 5) => 20
+    (6, 2 | 4) => 4
+    (8, 1 | 7) => 22
+    (8, 2 | 6) => 6
+    (12, 1 | 11) => 24
+    (12, 2 | 10) => 7
+    else => 0
+  }
+}
+
+// Under each bolt, the gasket keeps the worst pinch and the worst crush that it has had. Both come
+// from the forces alone.
+pub proof fn a_pull_harms_the_gasket_by_the_rule(
+  joint: Joint,
+  position: Position,
+  torque: Torque,
+  i: Int,
+) {
+  require position < joint.bolts.size and 0 <= i < joint.bolts.size
+
+  spec pulled = joint.after(Step { bolt: position, act: :pull(torque) })
+  spec before = joint.bolts.map(bolt => bolt.force)
+  spec after = pulled.bolts.map(bolt => bolt.force)
+  claim pulled.damage[i].pinched
+    == min(25_000, max(joint.damage[i].pinched, gasket.pinch_by_rule(before, after, i)))
+  claim pulled.damage[i].crushed
+    == min(25_000, max(joint.damage[i].crushed, gasket.crush_by_rule(after[i])))
+}
+
+// Taking a bolt out releases it and no other, and only a brush cleans its thread.
+pub proof fn taking_a_bolt_out_releases_it(joint: Joint, step: Step) {
+  require step.bolt < joint.bolts.size and step.act is not :pull(_)
+
+  spec after = joint.after(step).bolts
+  spec thread = if step.act == :brush { Thread.clean } else { joint.bolts[step.bolt].thread }
+  claim after[step.bolt].force == 0 and after[step.bolt].thread == thread
+  claim every i, bolt in joint.bolts { i == step.bolt or after[i] == bolt }
 }
 
 // Whatever the setting, dirt costs force, though the wrench clicks just the same.
