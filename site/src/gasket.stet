@@ -91,3 +91,33 @@ spec fn leverage(degrees: Int) -> Int {
     else => 0
   }
 }
+
+// A cover that's level, with each bolt as tight as the one across from it, pinches nothing.
+pub proof fn a_level_cover_is_never_pinched(
+  cover: Cover,
+  before: [Int],
+  after: [Int],
+  position: Int,
+) {
+  require before.size == after.size == cover.bolt_count and 0 <= position < after.size
+  require every i in 0..after.size / 2 { after[i] == after[i + after.size / 2] }
+  require every force in after { force >= 0 }
+  claim pinch_by_rule(before, after, position) == 0
+
+  facing_pairs_cancel(cover, after, position, after.size / 2)
+}
+
+proof fn facing_pairs_cancel(cover: Cover, forces: [Int], position: Int, pairs: Int) {
+  spec half = cover.bolt_count / 2
+
+  require forces.size == cover.bolt_count and 0 <= position < forces.size and 0 <= pairs <= half
+  require every i in 0..half { forces[i] == forces[i + half] }
+
+  claim range_list(0, pairs).sum(other => moment(forces, other, position))
+    == -range_list(half, half + pairs).sum(other => moment(forces, other, position))
+
+  if pairs > 0 {
+    facing_pairs_cancel(cover, forces, position, pairs - 1)
+    prove moment(forces, pairs - 1, position) == -moment(forces, half + pairs - 1, position)
+  }
+}

@@ -32,6 +32,10 @@ pub type Joint {
   pub readonly damage: List<Damage>,
 }
   claim @bolts.size == @cover.bolt_count and @damage.size == @cover.bolt_count
+  // No bolt gets past 18 kN without leaving its mark on the gasket.
+  claim every i, bolt in @bolts {
+    @damage[i].crushed >= min(25_000, gasket.crush_by_rule(bolt.force))
+  }
 
 pub fn Joint.new(part: Part) -> Joint {
   claim result.cover == part.cover
@@ -192,6 +196,27 @@ pub proof fn taking_a_bolt_out_releases_it(joint: Joint, step: Step) {
   spec thread = if step.act == :brush { Thread.clean } else { joint.bolts[step.bolt].thread }
   claim after[step.bolt].force == 0 and after[step.bolt].thread == thread
   claim every i, bolt in joint.bolts { i == step.bolt or after[i] == bolt }
+}
+
+// Clicking a bolt again and again can neither make a seal nor spoil one.
+pub proof fn a_click_that_turns_nothing_changes_nothing(
+  joint: Joint,
+  position: Position,
+  torque: Torque,
+) {
+  require position < joint.bolts.size
+  require joint.bolts[position].force >= joint.bolts[position].thread.force_at(torque)
+
+  spec pulled = joint.after(Step { bolt: position, act: :pull(torque) })
+  claim pulled.forces() == joint.forces() and pulled.damage == joint.damage
+}
+
+// Someone who keeps to the work order's 24 N·m, or even to 28, is never blamed for a crush.
+pub proof fn a_proper_setting_never_crushes(joint: Joint, position: Position, torque: Torque) {
+  require torque <= 28
+
+  spec pulled = joint.after(Step { bolt: position, act: :pull(torque) })
+  claim every i, damage in joint.damage { pulled.damage[i].crushed == damage.crushed }
 }
 
 // Whatever the setting, dirt costs force, though the wrench clicks just the same.
