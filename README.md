@@ -13,13 +13,32 @@ It's written in Stet, whose pages are experimental. It has been tried only in Ch
 
 ## The model
 
-The numbers were chosen for teaching, and weren't measured on a real joint. Forces are whole newtons.
+The numbers were chosen for teaching, and weren't measured on a real joint. Forces are whole newtons, and every division drops its remainder. These rules are all that's needed to check a verdict by hand.
 
-- A pull raises a bolt to the force that its setting gives: 15 kN at 24 N·m on a clean thread, 9.6 kN on a gritty one and 7.8 kN on a rusty one. A bolt that already has that much clicks without turning.
-- The bolts on each side lose 20% to 24% of the gain, depending on the cover, and the next two lose 4% to 7%.
-- Loading one side tips the cover and pinches the gasket, and over 18 kN in a bolt crushes it. Both lower the force on the gasket there for good.
-- The cover seals if the gasket has 12 kN under every bolt and halfway between every two.
-- Inspecting a bolt takes it out, so it loses its force. Its neighbors don't get theirs back.
+**A pull** raises its bolt to the setting times 625 N on a clean thread, 400 N on a gritty one or 325 N on a rusty one, so 24 N·m gives 15, 9.6 or 7.8 kN. A bolt that already has that much clicks without turning. The bolts nearby lose a share of what it gained, but never go below 0:
+
+| Cover | Bolts | One place away | Two places away |
+|-|-|-|-|
+| Water pump | 6 | 20% | 4% |
+| Gearbox | 8 | 22% | 6% |
+| Rear axle | 12 | 24% | 7% |
+
+**Inspecting or brushing** a bolt takes it out, so it loses its force. The other bolts and the gasket don't change.
+
+**Damage** is worked out under every bolt after each pull, from the forces as they then are.
+
+- The *lean* toward a bolt is the sum of every bolt's force times the cosine of the angle between the two. Take the cosines to three places, and drop the fraction once, at the end.
+- The *limit* is 6,500 + 2 × (the sum of all the forces) / (3 × the number of bolts).
+- If the pull raised the lean toward a bolt, and that's now over the limit, the gasket there is *pinched* by 3 × (lean − limit) / 4.
+- If a bolt has over 18,000, the gasket there is *crushed* by 4 × (force − 18,000).
+- The *loss* under a bolt is the worst single pinch or crush that it has ever had, up to 25,000. They don't add up, and they never heal.
+
+**The verdict** looks at two spots for each bolt. A spot's force is never below 0, and the cover seals if every spot has 12,000 or more.
+
+- Under a bolt, it's (the bolt before + 4 × this bolt + the bolt after) / 6, less the loss there.
+- Halfway between two bolts, it's (the sum of their forces) × 95 / 200, less (the sum of their losses) / 2.
+
+For example, on a clean gearbox, pull bolt 2 and then bolt 1 at 8 N·m. Bolt 1 has 5,000, and bolt 2 is left with 3,900. The limit is 7,241 and the leans toward them are 7,757 and 7,435, so they're pinched by 387 and 145. The gasket has 3,983 − 387 = 3,596 under bolt 1, and 4,227 − 266 = 3,961 between the two.
 
 The crisscross isn't the only sequence that seals. The six-bolt cover forgives a gradual circle, and the twelve-bolt one doesn't.
 

@@ -1,3 +1,5 @@
+import ./by_hand
+import ./crisscross
 import ./helpers { any_job, clean_part, inspect, joint_after, part_with, passes, pull }
 import ./joint { Step }
 import ./parts { Cover, Thread, Torque }
@@ -17,6 +19,30 @@ test "full torque on the first bolt tips the cover and pinches that edge" {
   // The lean is 15,000 at bolt 1 and 10,605 beside it. The cover can take 6,500 + 1,250.
   expect gearbox([pull(1, 24)]).damage.map(it => it.pinched) == [5437, 2141, 0, 0, 0, 0, 0, 2141]
   expect spot_forces(gearbox([pull(1, 24)]))[..3] == [10_000 - 5437, 7125 - 3789, 2500 - 2141]
+}
+
+test "README.md's example comes out as it says" {
+  joint = gearbox([pull(2, 8), pull(1, 8)])
+  expect joint.forces()[..2] == [5000, 3900]
+  expect joint.damage.map(it => it.pinched) == [387, 145, 0, 0, 0, 0, 0, 0]
+  expect spot_forces(joint)[..2] == [3596, 3961]
+}
+
+test "README.md's rules, worked by hand, give the same forces and verdict after every step" (
+  cover: Cover,
+  threads: List<Thread>,
+  steps: List<Step>,
+) {
+  // Generated steps alone hardly ever seal, so they're also tried on a finished cover.
+  finished = crisscross.assemble(any_job(cover, threads, []).part).steps
+  start = if each(false, true) { finished } else { List<Step>() }
+  job = any_job(cover, threads, start + steps)
+  joints = job.replay()
+  for done in start.size..joints.size {
+    sheet = by_hand.work_out(job.part, job.steps[..done])
+    expect joints[done].forces() == sheet.forces and spot_forces(joints[done]) == sheet.spots()
+    expect is_sealed(joints[done]) == sheet.seals()
+  }
 }
 
 test "a gradual crisscross seals and leaves the gasket unharmed" {

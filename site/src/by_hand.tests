@@ -1,0 +1,61 @@
+// README.md's model, worked the slow way. It calls none of the page's code, so keep it apart.
+import ./joint { Step }
+import ./parts { Part, Thread }
+
+pub data Sheet { threads: List<Thread>, forces: List<Int>, losses: List<Int> }
+
+pub fn work_out(part: Part, steps: [Step]) -> Sheet {
+  zeros = List.filled(part.threads.size, 0)
+  var sheet = Sheet { threads: part.threads, forces: zeros, losses: zeros }
+  for step in steps {
+    if step.act is :pull(torque) { sheet.pull(step.bolt, torque) } else { sheet.forces[step.bolt] = 0 }
+    if step.act == :brush { sheet.threads[step.bolt] = :clean }
+  }
+
+  sheet
+}
+
+fn Sheet.pull(edit self, bolt: Int, torque: Int) {
+  count = @forces.size
+  before = copy @forces
+  rate = match @threads[bolt] { :clean => 625; :gritty => 400; :rusty => 325 }
+  gain = max(0, torque * rate - @forces[bolt])
+  @forces[bolt] += gain
+  (near, far) = match count { 6 => (20, 4); 8 => (22, 6); else => (24, 7) }
+  for (places, percent) in [(-2, far), (-1, near), (1, near), (2, far)] {
+    other = (bolt + places).floor_mod(count)
+    @forces[other] = max(0, @forces[other] - gain * percent / 100)
+  }
+
+  limit = 6500 + 2 * @forces.sum() / (3 * count)
+  for i in 0..count {
+    now = lean(@forces, i)
+    pinch = if now > lean(before, i) and now > limit { 3 * (now - limit) / 4 } else { 0 }
+    crush = 4 * (@forces[i] - 18_000)
+    @losses[i] = min(25_000, max(@losses[i], max(pinch, crush)))
+  }
+}
+
+fn lean(forces: [Int], toward: Int) -> Int {
+  var thousandths = 0
+  for i, force in forces {
+    radians = 6.283185307179586 * F64(i - toward) / F64(forces.size)
+    thousandths += force * (1000.0 * radians.cos()).round().to_int_clamped(-1000, 1000)
+  }
+
+  thousandths / 1000
+}
+
+pub fn Sheet.spots(self) -> List<Int> {
+  count = @forces.size
+  var spots = List<Int>()
+  for i in 0..count {
+    (before, after) = ((i + count - 1) % count, (i + 1) % count)
+    spots.push((@forces[before] + 4 * @forces[i] + @forces[after]) / 6 - @losses[i])
+    spots.push((@forces[i] + @forces[after]) * 95 / 200 - (@losses[i] + @losses[after]) / 2)
+  }
+
+  spots.map(force => max(0, force))
+}
+
+pub fn Sheet.seals(self) -> Bool { @spots().all(force => force >= 12_000) }
