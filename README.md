@@ -40,7 +40,7 @@ The numbers were chosen for teaching, and weren't measured on a real joint. Forc
 
 For example, on a clean gearbox, pull bolt 2 and then bolt 1 at 8 N·m. Bolt 1 has 5,000, and bolt 2 is left with 3,900. The limit is 7,241 and the leans toward them are 7,757 and 7,435, so they're pinched by 387 and 145. The gasket has 3,983 − 387 = 3,596 under bolt 1, and 4,227 − 266 = 3,961 between the two.
 
-The crisscross isn't the only sequence that seals. The six-bolt cover forgives a gradual circle, and the twelve-bolt one doesn't.
+The crisscross isn't the only sequence that seals. Circles do too if they rise slowly enough, and the more bolts there are, the slower that is. With clean threads, start at some setting, add that much on each circle until you reach 24 N·m, and then go round three more times. That seals the water pump for a rise of 4 to 10 N·m, the gearbox for 4 to 8 and the rear axle for 4 or 5, and not for any larger one.
 
 ## The rules that it keeps
 

@@ -105,8 +105,21 @@ test "a sequence that's turned or mirrored round the ring gives the same seal" (
   expect spot_forces(moved).sorted() == spot_forces(job.joint).sorted()
 }
 
-test "the six-bolt cover forgives a gradual circle, and the twelve-bolt one doesn't" {
+test "the six-bolt cover forgives circles in steps of 8 N·m, and the twelve-bolt one doesn't" {
   expect is_sealed(joint_after(clean_part(:pump), passes(circle[..6], gradually)))
   twelve = passes(circle + [9, 10, 11, 12], gradually + List.filled(10, 24))
   expect not is_sealed(joint_after(clean_part(:axle), twelve))
+}
+
+test "the twelve-bolt cover does seal with circles in steps of 4 N·m" {
+  twelve = passes(circle + [9, 10, 11, 12], [4, 8, 12, 16, 20, 24, 24])
+  expect is_sealed(joint_after(clean_part(:axle), twelve))
+}
+
+test "the more bolts a cover has, the smaller the steps that a circle has to rise by" {
+  (cover, largest_rise) = each((Cover.pump, 10), (Cover.gearbox, 8), (Cover.axle, 5))
+  rise = each(4..=24)
+  torques = List.filled_by(24.ceil_div(rise), i => min(24, (i + 1) * rise)) + [24, 24, 24]
+  steps = passes(List.filled_by(cover.bolt_count, i => i + 1), torques)
+  expect is_sealed(joint_after(clean_part(cover), steps)) == (rise <= largest_rise)
 }
