@@ -27,7 +27,7 @@ view Page() {
     if @record.is_empty() {
       <Bench/>
     } else if record_text.read(@record) is some(job) {
-      <Debrief key={@record} job={job}/>
+      <Debrief key={@record} job={job} is_known_whole={record_text.is_known_whole(@record)}/>
     } else {
       <UnreadableRecord/>
     }

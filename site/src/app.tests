@@ -1,4 +1,5 @@
 import test_tabs { css, open_tab, wait }
+import ./envelope
 import ./page_helpers { commentary, open_bench, pull_bolts }
 
 with test_tabs
@@ -50,8 +51,9 @@ test "a fresh part asks before it scraps any work" {
 }
 
 test "a saved job that's damaged, or is another cover's, gives way to a fresh part" {
+  cut_short = envelope.wrap("gearbox.cccccccc.1x24-5x24").replace("-5x24", "")
   tab = open_tab("/")
-  tab.store(:tab, "gearbox", each("gearbox.cc.9x99", "pump.cccccc.1x24"))
+  tab.store(:tab, "gearbox", each("gearbox.cc.9x99", "pump.cccccc.1x24", cut_short))
   tab.reload()
   expect tab.count(css(".bolt")) == 8 and tab.count(css(".click-tag")) == 0
 }
@@ -102,6 +104,7 @@ test "the help gives the model's own figures, and leads to a typical failure" {
   expect tab.has_text(css(".help"), "15.0 kN, a gritty one with 9.6 kN and a rusty one with 7.8 kN")
   tab.click("Watch a typical cover fail")
   expect tab.is_visible("After 8 clicks, the gearbox cover leaks") and tab.count(css(".help")) == 0
+  expect tab.count(css(".alert")) == 0
 }
 
 test "a pull works with the sound on, and muting is remembered" {

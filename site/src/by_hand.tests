@@ -8,7 +8,12 @@ pub fn work_out(part: Part, steps: [Step]) -> Sheet {
   zeros = List.filled(part.threads.size, 0)
   var sheet = Sheet { threads: part.threads, forces: zeros, losses: zeros }
   for step in steps {
-    if step.act is :pull(torque) { sheet.pull(step.bolt, torque) } else { sheet.forces[step.bolt] = 0 }
+    if step.act is :pull(torque) {
+      sheet.pull(step.bolt, torque)
+    } else {
+      sheet.forces[step.bolt] = 0
+    }
+
     if step.act == :brush { sheet.threads[step.bolt] = :clean }
   }
 
@@ -18,10 +23,20 @@ pub fn work_out(part: Part, steps: [Step]) -> Sheet {
 fn Sheet.pull(edit self, bolt: Int, torque: Int) {
   count = @forces.size
   before = copy @forces
-  rate = match @threads[bolt] { :clean => 625; :gritty => 400; :rusty => 325 }
+  rate = match @threads[bolt] {
+    :clean => 625
+    :gritty => 400
+    :rusty => 325
+  }
+
   gain = max(0, torque * rate - @forces[bolt])
   @forces[bolt] += gain
-  (near, far) = match count { 6 => (20, 4); 8 => (22, 6); else => (24, 7) }
+  (near, far) = match count {
+    6 => (20, 4)
+    8 => (22, 6)
+    else => (24, 7)
+  }
+
   for (places, percent) in [(-2, far), (-1, near), (1, near), (2, far)] {
     other = (bolt + places).floor_mod(count)
     @forces[other] = max(0, @forces[other] - gain * percent / 100)

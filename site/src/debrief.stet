@@ -9,8 +9,14 @@ import ./lessons { Findings, Recipe }
 import ./seal
 import ./units { kilonewtons }
 
-pub view Debrief(job: Assembly) {
+pub view Debrief(job: Assembly, is_known_whole: Bool) {
   <main class="debrief">
+    if not is_known_whole {
+      <p class="alert warning" role="alert">
+        "This is an older kind of link, so there's no telling whether it's been cut short or changed. "
+        "Check the number of clicks with whoever sent it."
+      </p>
+    }
     <header>
       <hgroup>
         <h2 tabindex="-1" autofocus>{headline(job)}</h2>

@@ -92,6 +92,27 @@ test "a damaged link says so, and leads to the bench" {
   expect tab.is_visible("Work order")
 }
 
+test "a sealed cover's link doesn't open as a leak when its last pass is cut off" {
+  tab = open_bench("pump.cccccc.{written_passes([1, 4, 2, 5, 3, 6], [8, 16, 24, 24])}")
+  tab.click("Run the leak test")
+  wait(3s)
+  tab.click("See why")
+  tab.click("Copy link")
+  (_, some(record)) = (tab.copied() else "").cut('#') else panic("the link has no record")
+  other = open_tab("/#{record}", browser: "phone")
+  expect other.is_visible("After 24 clicks, the water pump cover is sealed")
+  expect other.count(css(".alert")) == 0
+  cut = record.strip_suffix("-1x24-4x24-2x24-5x24-3x24-6x24") else panic("the last pass is missing")
+  other.visit("/#{cut}")
+  expect other.is_visible("This link's record can't be read") and other.count(css(".debrief")) == 0
+}
+
+test "an older link still opens, with a warning that it may have been cut short" {
+  tab = open_tab("/#pump.cccccc.{written_passes([1, 4, 2, 5, 3, 6], [8, 16, 24])}")
+  expect tab.is_visible("After 18 clicks, the water pump cover leaks")
+  expect tab.has_text(css(".alert"), "no telling whether it's been cut short or changed")
+}
+
 test "the chart follows the weakest bolt, or another that's chosen" {
   tab = open_tab(round_once)
   tab.type("Step", "4")

@@ -1,13 +1,14 @@
 // The dialog that explains the model behind the page.
 import widgets/dialog
 import widgets/shortcuts
+import ./envelope
 import ./keys
 import ./parts { Thread, specified_torque }
 import ./seal
 import ./units { kilonewtons }
 
 // The usual way to get it wrong: once round the gearbox cover at full torque, with no inspection.
-const typical_record = "gearbox.ccgcccrc.1x24-2x24-3x24-4x24-5x24-6x24-7x24-8x24"
+const typical_record = envelope.wrap("gearbox.ccgcccrc.1x24-2x24-3x24-4x24-5x24-6x24-7x24-8x24")
 
 pub view Help(on.close) {
   <dialog.Dialog class="help" aria-label="How it works" on.close={on.close()}>

@@ -36,7 +36,7 @@ test "looking through the bolts never loosens a tight one unasked" {
   tab.click("Back it out")
   expect finding(tab) == "There's casting sand packed into the thread."
   expect tab.count(css(".click-tag")) == 0
-  expect tab.stored(:tab, "pump") == "pump.gccccc.1x24-i2-i3-i4-i5-i6-i1"
+  expect tab.stored(:tab, "pump") == "34-3025482923.pump.gccccc.1x24-i2-i3-i4-i5-i6-i1"
 }
 
 test "an inspection that's broken off goes on from the first bolt that wasn't seen" {

@@ -23,18 +23,20 @@ live saved = storage.slot("logbook", Saved {})
 pub fn add(job: Assembly) {
   record = record_text.write(job)
   @saved.change(it => {
-    it.records.retain(other => other != record)
+    it.records.retain(other => record_text.read(other) != job)
     it.records.insert(0, record)
     if it.records.size > most_entries { it.records.truncate(most_entries) }
   })
 }
 
-pub fn has(job: Assembly) -> Bool { @saved.value.records.has(record_text.write(job)) }
+pub fn has(job: Assembly) -> Bool {
+  @saved.value.records.any(record => record_text.read(record) == job)
+}
 
 fn entry_for(record: Str) -> Entry? {
   job = try record_text.read(record)
   Entry {
-    record,
+    record: record_text.write(job),
     cover: job.part.cover.title,
     clicks: job.click_count(),
     weakest: seal.weakest_force(job.joint),

@@ -42,3 +42,15 @@ test "the logbook keeps twenty tests, and skips one that it can't read" {
   expect tab.count(css(".logbook a")) == 19
   expect not (tab.stored(:local, "logbook") else "1x22").contains("1x22")
 }
+
+test "an entry from before there were envelopes is still its job's only one" {
+  tab = open_bench("pump.cccccc.1x24")
+  tab.store(:local, "logbook", json.encode(Saved { records: ["pump.cccccc.1x24"] }))
+  tab.reload()
+  if each(false, true) { test_and_return(tab) }
+  tab.click("Take a fresh part")
+  expect tab.count(css(".click-tag")) == 0 and tab.count(css(".logbook a")) == 1
+  tab.click("Debrief")
+  expect tab.is_visible("After 1 click, the water pump cover leaks")
+  expect tab.count(css(".alert")) == 0
+}

@@ -1,16 +1,27 @@
 // A record as one short word that's safe in an address, such as "pump.ccgccc.i3-b3-1x24". That's
 // the cover, a letter for each thread, and the steps: inspect bolt 3, brush it, and pull bolt 1 to
 // 24 N·m. No force is ever written down, so whoever reads a record gets the forces by replaying it.
+//
+// Half of such a word is often a good record of a different job, so it's written in an envelope.
 import ./assembly { Assembly }
+import ./envelope
 import ./joint { Act, Step }
 import ./parts { Cover, Part, Position, Thread, Torque }
 
-pub fn write(job: Assembly) -> Text {
+pub fn write(job: Assembly) -> Text { envelope.wrap(write_bare(job)) }
+
+// The first version of the page wrote no envelope, and its links and logbooks are still read.
+pub fn read(text: Str) -> Assembly? { read_bare(envelope.unwrap(text) else text) }
+
+// Without an envelope, there's no telling whether a record has all of its steps.
+pub fn is_known_whole(text: Str) -> Bool { envelope.unwrap(text) is not none }
+
+fn write_bare(job: Assembly) -> Text {
   threads = job.part.threads.map(thread => "{letter(thread)}").join("")
   "{job.part.cover.name}.{threads}.{job.steps.map(write_step).join("-")}"
 }
 
-pub fn read(text: Str) -> Assembly? {
+fn read_bare(text: Str) -> Assembly? {
   [name, letters, words] = text.split('.').list() else return none
   part = try read_part(name, letters)
   var steps = List<Step>()
