@@ -22,6 +22,9 @@ fn write_bare(job: Assembly) -> Text {
 }
 
 fn read_bare(text: Str) -> Assembly? {
+  // It starts with a cover's name, so it can't be mistaken for an envelope.
+  claim if result is not none { text.size >= 2 and text[0] >= 'a' and text[1] >= 'a' }
+
   [name, letters, words] = text.split('.').list() else return none
   part = try read_part(name, letters)
   var steps = List<Step>()
@@ -66,4 +69,35 @@ fn read_step(word: Str) -> Step? {
 
 fn step_on(number: Str, act: Act) -> Step? {
   Step { bolt: try Position.of((try number.parse_digits(10)) - 1), act }
+}
+
+// Neither of these is taken for a record, even for an older one that has no envelope.
+pub proof fn a_record_that_is_cut_short_is_refused(job: Assembly, cut: Str) {
+  spec whole = write(job).bytes
+  claim if cut.bytes.is_prefix_of(whole) and cut.size < whole.size { read(cut) is none }
+
+  if write_bare(job) returns bare and envelope.unwrap(cut) returns some(contents) {
+    if cut.bytes.is_prefix_of(envelope.wrapped(bare)) {
+      envelope.no_envelope_starts_another(contents, bare)
+    }
+  }
+}
+
+pub proof fn a_record_with_a_changed_character_is_refused(
+  job: Assembly,
+  changed: Str,
+  at: Int,
+  byte: u8,
+) {
+  spec whole = write(job).bytes
+  claim if 0 <= at < whole.size and byte != whole[at] and changed == whole.with_item_at(at, byte) {
+    read(changed) is none
+  }
+
+  if write_bare(job) returns bare and envelope.unwrap(changed) returns some(contents) {
+    spec wrapped = envelope.wrapped(bare)
+    if 0 <= at < wrapped.size and changed == wrapped.with_item_at(at, byte) {
+      envelope.no_envelopes_differ_by_one_byte(bare, contents, at, byte)
+    }
+  }
 }
