@@ -51,6 +51,8 @@ pub fn from_record(part: Part, steps: [Step]) -> Assembly? {
 pub fn Assembly.replay(self) -> List<Joint> {
   claim result.size == @steps.size + 1 and result[@steps.size] == @joint
   claim every done, joint in result { joint == outcome(@part, @steps[..done]) }
+  claim result[0] == Joint(@part)
+  claim every i, step in @steps { result[i + 1] == result[i].after(step) }
 
   var joints: List<Joint> = [Joint(@part)]
   for i, step in @steps {

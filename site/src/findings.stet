@@ -62,11 +62,42 @@ pub proof fn every_leak_has_a_cause(joint: Joint) {
 pub data Finding { key cause: Cause, detail: Text }
 
 pub fn findings(joint: Joint) -> List<Finding> {
-  Cause.all.filter_map(cause => {
-    positions = List.filled_by(joint.bolts.size, i => i).filter(i => cause.affects(joint, i))
-    if positions.is_empty() { return none }
-    Finding { cause, detail: explain(cause, joint, positions) }
-  })
+  // It lists every cause that affects a bolt, and no other.
+  claim every cause: Cause {
+    result.any(finding => finding.cause == cause) == cause.is_present(joint)
+  }
+
+  claim seal.is_sealed(joint) or not result.is_empty()
+
+  var found = List<Finding>()
+  for at, cause in Cause.all {
+    invariant every other: Cause {
+      found.any(finding => finding.cause == other) == (Int(other) < at and other.is_present(joint))
+    }
+
+    positions = affected(cause, joint)
+    if positions.is_empty() { continue }
+    found.push(Finding { cause, detail: explain(cause, joint, positions) })
+  }
+
+  prove if found.is_empty() { seal.is_sealed(joint) } by { every_leak_has_a_cause(joint) }
+  found
+}
+
+spec fn Cause.is_present(self, joint: Joint) -> Bool {
+  any i in 0..joint.bolts.size { @affects(joint, i) }
+}
+
+fn affected(cause: Cause, joint: Joint) -> List<Int> {
+  claim result.is_empty() != cause.is_present(joint)
+  claim every i in 0..joint.bolts.size { result.has(i) == cause.affects(joint, i) }
+
+  var positions = List<Int>()
+  for i in 0..joint.bolts.size {
+    if cause.affects(joint, i) { positions.push(i) }
+  }
+
+  positions
 }
 
 fn explain(cause: Cause, joint: Joint, positions: [Int]) -> Text {

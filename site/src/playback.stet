@@ -8,10 +8,33 @@ pub data Frame { step: Step?, before: Joint, joint: Joint, clicks: Int }
 
 // A loose bolt that's inspected or brushed changes no force, so it gets no frame.
 pub fn frames(job: Assembly) -> List<Frame> {
+  // The frames start from a fresh part, skip no change of force, and end where the job did.
+  claim result.size >= 1 and result[0].joint == Joint(job.part)
+  claim every i in 1..result.size {
+    result[i].step is some(step)
+      and result[i].joint == result[i].before.after(step)
+      and look_alike(result[i].before, result[i - 1].joint)
+  }
+
+  claim look_alike(result[result.size - 1].joint, job.joint)
+  claim result[result.size - 1].clicks == job.click_count()
+
   joints = job.replay()
   var shown: List<Frame> = [Frame { step: none, before: joints[0], joint: joints[0], clicks: 0 }]
   var clicks = 0
   for i, step in job.steps {
+    invariant shown.size >= 1 and shown[0].joint == joints[0]
+    invariant every k in 1..shown.size {
+      shown[k].step is some(taken)
+        and shown[k].joint == shown[k].before.after(taken)
+        and look_alike(shown[k].before, shown[k - 1].joint)
+    }
+
+    invariant look_alike(shown[shown.size - 1].joint, joints[i])
+    invariant clicks
+      == shown[shown.size - 1].clicks
+      == job.steps[..i].count(it => it.act is :pull(_))
+
     if step.act is :pull(_) {
       clicks += 1
     } else if not joints[i].bolts[step.bolt].is_tightened() {
@@ -22,6 +45,12 @@ pub fn frames(job: Assembly) -> List<Frame> {
   }
 
   shown
+}
+
+spec fn look_alike(a: Joint, b: Joint) -> Bool {
+  a.cover == b.cover
+    and a.damage == b.damage
+    and every i, bolt in a.bolts { bolt.force == b.bolts[i].force }
 }
 
 pub fn Frame.caption(self) -> Text {
