@@ -58,6 +58,13 @@ test "a saved job that's damaged, or is another cover's, gives way to a fresh pa
   expect tab.count(css(".bolt")) == 8 and tab.count(css(".click-tag")) == 0
 }
 
+test "a job that was saved before there were envelopes is still on the bench" {
+  tab = open_tab("/")
+  tab.store(:tab, "gearbox", "gearbox.cccccccc.1x8-5x8")
+  tab.reload()
+  expect tab.texts(css(".steps li")) == ["1 at 8", "5 at 8"]
+}
+
 test "the record lists every step in order, even a pull that turned nothing" {
   tab = open_bench("pump.gccccc.i1-b1")
   pull_bolts(tab, [4, 4])

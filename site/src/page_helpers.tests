@@ -1,13 +1,15 @@
 // Steps and questions that the page tests share.
 import test_tabs { BrowserTab, css, open_tab }
+import ./record_text
 
 // Opens the page with this record on the bench, so that a test knows which threads are dirty. It's
 // muted, since a test that makes a sound has to run in Chromium, which is slow.
 pub fn open_bench(record: Str) -> BrowserTab {
-  (cover, _) = record.cut('.')
+  job = record_text.read(record) else panic("the test's record can't be read")
+  cover = job.part.cover.name
   tab = open_tab("/")
   tab.store(:tab, "cover", cover)
-  tab.store(:tab, cover, record)
+  tab.store(:tab, cover, record_text.write(job))
   tab.store(:local, "muted", "true")
   tab.reload()
   tab
