@@ -2,7 +2,7 @@
 
 A page that shows assemblers why a bolted cover can leak although every wrench clicked.
 
-Choose a cover, inspect its threads, set the wrench, and press the bolts in any order and as many passes as you like. Then run the leak test. The debrief replays the hidden force in every bolt beside a gradual crisscross on the same part, and says what went wrong. **X-ray** shows the forces as you work, and **Coach** talks you through the crisscross. A debrief's address holds its whole record, so it can be sent to someone else.
+Choose a cover, inspect its threads, set the wrench, and press the bolts in any order and as many passes as you like. Then run the leak test. The debrief replays the hidden force in every bolt beside a gradual crisscross on the same part, and says what went wrong. **X-ray** shows the forces as you work, and **Coach** talks you through the crisscross, from wherever you've got to. A debrief's address holds its whole record, so it can be sent to someone else.
 
     stet run --watch    # serves it at http://127.0.0.1:8080
     stet test           # needs Node 22.15 or later, and Chromium
@@ -44,26 +44,37 @@ The crisscross isn't the only sequence that seals. Circles do too if they rise s
 
 ## The rules that it keeps
 
-These are proved, for calls that return:
+These are proved, for calls that return. No proof covers a handler or a view, or says that a call can't panic.
 
 - **A bolt's clamping force is never negative.**
-- **The record is complete, and replaying it gives identical forces.** A cover's state is always what its recorded steps make of a fresh part, and a replay passes through each of those states.
-- **The seal is judged by force.** A cover passes exactly when every spot on the gasket has 12 kN, and two covers with the same bolt forces and the same damage get the same verdict, whatever their wrenches did. A cover with any bolt under 5 kN fails. One with an unharmed gasket and every bolt at 13 kN or more passes.
-- A pull raises no bolt but its own, and the bolt on each side loses its share. A dirty thread gives less force than a clean one at every setting. No step mends a gasket.
-- Every leak has at least one of the causes that the debrief looks for.
+- **The record is complete, and replaying it gives identical forces.** A cover's state is always what its recorded steps make of a fresh part, and a replay passes through each of those states. The debrief's frames skip no change of force, and end with the job's own forces and damage.
+- **The seal is judged by force.** A cover passes exactly when every spot on the gasket has 12 kN, and two covers with the same bolt forces and the same damage get the same verdict, whatever their wrenches did. A click that turns nothing changes no force and does no damage.
+- **The model follows the rules above,** from a pull to the verdict, to the newton. That leaves out the paragraph on circles.
+- **Whatever those rules say, the results make sense:**
+  - A spot under a bolt never has more than the strongest of the three bolts there, and one between two bolts never has more than their average.
+  - More damage or a looser bolt never raises the force at any spot, and no step mends a gasket.
+  - A cover with any bolt under 5 kN fails. One with an unharmed gasket and every bolt at 13 kN or more passes.
+  - A pull raises no bolt but its own, and a dirty thread gives less force than a clean one at every setting.
+  - A pull at 28 N·m or less never crushes the gasket. One that leaves every bolt as tight as the one across from it never pinches it.
+- **A written record reads back as the same job,** and it's refused if it's cut short anywhere or has one byte changed. That's of the records that this version writes. For older ones, see "What's kept".
+- **The coach does no harm.** No step that it asks for damages the gasket, it calls for the leak test only on a cover that will pass, and it says to scrap a cover exactly when the gasket is already damaged. That holds because it tries the rest of the crisscross on a copy each time, and has a bolt backed out if that ends badly.
+- The debrief's list of causes has just those that its own checks find at some bolt, and it's never empty for a leak.
 
 These are only tested:
 
-- How much force reaches each spot of the gasket, how much a pinch or a crush costs, and what the bolts two places away lose.
-- That a record reads back from an address or from storage, and that a damaged one is refused.
-- That the crisscross seals every part, and that obeying the coach does too.
-- The debrief's frames and wording, and all that the page draws and does. The page tests read back its figures and drawings.
+- That the crisscross seals every part, and which circles do.
+- That obeying the coach always gets to the end, and so seals any cover whose gasket is still unharmed.
+- That a record is refused if it's damaged in other ways, such as a character that's lost or added, or two steps that are swapped. Its checksum catches accidents, and not a forgery.
+- That the debrief's checks blame the right causes, and all of its wording.
+- All that the page draws, does and stores, including that each press adds its one step to the record. The page tests read back its figures and drawings, and follow whole jobs from the bench to a shared link, beside a separate version of the rules above.
 
 Nothing checks how the click sounds, or how the animations move.
 
 ## What's kept
 
 Each tab keeps its work in progress through a reload. The browser keeps the last twenty leak tests, and whether the sound is muted. Nothing is sent anywhere. A record holds steps and no forces, so a change to the model's numbers changes what old links show.
+
+A record starts with its own size and checksum. The page's first version wrote neither, so there's no telling whether one of its links is whole. Such a link still opens, under a warning that says so. Work and leak tests that it saved in the browser are read with no warning.
 
 ## The code
 
@@ -72,7 +83,7 @@ It's all in site/src.
 | Files | What they have |
 |-|-|
 | parts, joint, gasket, seal | The model, and the leak test's verdict |
-| assembly, record_text | The record, its replay and its written form |
+| assembly, record_text, envelope | The record, its replay, its written form and that form's checksum |
 | crisscross, coach, playback, findings | The model sequence, and what the coach and the debrief say |
 | bench, keys, sound, logbook | The state |
 | stage, toolbox, inspector, leak_test | The bench's views |
