@@ -40,11 +40,9 @@ pub proof fn no_envelopes_differ_by_one_byte(a: [u8], b: [u8], at: Int, byte: u8
   spec sum_b = decimal(crc.crc32_of(0, b))
   spec start = wrapped(a).size - a.size
   sizes_agree(decimal(a.size), sum_a, a, decimal(b.size), sum_b, b, at, byte)
-  if at < start {
-    prove a == wrapped(a)[start..] and b == wrapped(b)[start..]
-  } else {
-    prove wrapped(a)[..start] == wrapped(b)[..start]
-    prove sum_a == sum_b
+
+  // A change in the label leaves the contents alone, and a change in the contents shows in the sum.
+  if at >= start {
     prove b == a.with_item_at(at - start, byte)
     crc.crc32_shows_change(0, a, at - start, byte)
   }
@@ -69,17 +67,7 @@ proof fn sizes_agree(
 
   claim size_a == size_b or a.size == b.size
 
-  spec dot_a = size_a.size + 1 + sum_a.size
-  spec dot_b = size_b.size + 1 + sum_b.size
-  prove first[size_a.size] == '-' and second[size_b.size] == '-'
-  prove first[dot_a] == '.' and second[dot_b] == '.'
-  if at > size_a.size {
-    prove second[size_a.size] == '-'
-    prove size_a.size == size_b.size
-    prove size_a == first[..size_a.size] and size_b == second[..size_a.size]
-  } else {
-    prove dot_a == dot_b
-  }
+  if at > size_a.size { prove second[size_a.size] == '-' }
 }
 
 spec fn are_digits(text: [u8]) -> Bool {

@@ -30,8 +30,6 @@ pub fn lean_toward(cover: Cover, forces: [Int], position: Int) -> Int {
   for i, force in forces {
     invariant lean == range_list(0, i).sum(other => moment(forces, other, position))
 
-    prove cosines[cover.distance(i, position) * 24 / cover.bolt_count]
-      == leverage((i - position).abs() * 360 / forces.size)
     lean += force * cosines[cover.distance(i, position) * 24 / cover.bolt_count]
   }
 

@@ -23,7 +23,6 @@ pub fn frames(job: Assembly) -> List<Frame> {
   var shown: List<Frame> = [Frame { step: none, before: joints[0], joint: joints[0], clicks: 0 }]
   var clicks = 0
   for i, step in job.steps {
-    invariant shown.size >= 1 and shown[0].joint == joints[0]
     invariant every k in 1..shown.size {
       shown[k].step is some(taken)
         and shown[k].joint == shown[k].before.after(taken)

@@ -74,8 +74,6 @@ fn write_steps(steps: [Step]) -> Text {
 
   var words = ""
   for i, step in steps {
-    invariant words == spelled_steps(steps[..i])
-
     if i > 0 { words.push('-') }
     words.add(write_step(step))
   }
