@@ -47,7 +47,7 @@ The crisscross isn't the only sequence that seals. Circles do too if they rise s
 These are proved, for calls that return. No proof covers a handler or a view, or says that a call can't panic.
 
 - **A bolt's clamping force is never negative.**
-- **The record is complete, and replaying it gives identical forces.** A cover's state is always what its recorded steps make of a fresh part, and a replay passes through each of those states. The debrief's frames skip no change of force, and end with the job's own forces and damage.
+- **The record is complete, and replaying it gives identical forces.** A cover's state is always what its recorded steps make of a fresh part, and a replay passes through each of those states. The debrief's frames show every pull in order, each frame is one step on from the last, and they end with the job's own forces and damage.
 - **The seal is judged by force.** A cover passes exactly when every spot on the gasket has 12 kN, and two covers with the same bolt forces and the same damage get the same verdict, whatever their wrenches did. A click that turns nothing changes no force and does no damage.
 - **The model follows the rules above,** from a pull to the verdict, to the newton. That leaves out the paragraph on circles.
 - **Whatever those rules say, the results make sense:**

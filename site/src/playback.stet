@@ -19,6 +19,9 @@ pub fn frames(job: Assembly) -> List<Frame> {
   claim look_alike(result[result.size - 1].joint, job.joint)
   claim result[result.size - 1].clicks == job.click_count()
 
+  // They show every pull of the record, in its order.
+  claim result.flat_map(frame => pull_in(frame.step)) == job.steps.flat_map(step => pull_in(step))
+
   joints = job.replay()
   var shown: List<Frame> = [Frame { step: none, before: joints[0], joint: joints[0], clicks: 0 }]
   var clicks = 0
@@ -29,6 +32,8 @@ pub fn frames(job: Assembly) -> List<Frame> {
         and look_alike(shown[k].before, shown[k - 1].joint)
     }
 
+    invariant shown.flat_map(frame => pull_in(frame.step))
+      == job.steps[..i].flat_map(it => pull_in(it))
     invariant look_alike(shown[shown.size - 1].joint, joints[i])
     invariant clicks
       == shown[shown.size - 1].clicks
@@ -44,6 +49,10 @@ pub fn frames(job: Assembly) -> List<Frame> {
   }
 
   shown
+}
+
+spec fn pull_in(step: Step?) -> [Step] {
+  if step is some(taken) and taken.act is :pull(_) { [taken] } else { [] }
 }
 
 spec fn look_alike(a: Joint, b: Joint) -> Bool {
