@@ -1,6 +1,7 @@
 // Nothing that's been done on the bench is lost without a word.
-import test_tabs { css, wait }
+import test_tabs { BrowserTab, css, wait }
 import ./page_helpers { open_bench }
+import ./record_text
 
 with test_tabs
 
@@ -20,4 +21,55 @@ test "a fresh part asks before it scraps a tested cover that the logbook couldn'
   tab.click("Back to the bench")
   tab.click("Take a fresh part")
   expect tab.is_visible("Scrap it")
+}
+
+type Deed = pull | inspect | leak_test | look_away | storage_full(Bool)
+type Session = List<Deed> where it.size <= 8
+
+// Each deed starts and ends with the water pump on the bench.
+fn carry_out(tab: BrowserTab, deed: Deed) {
+  match deed {
+    :pull => tab.click("Pull bolt 1")
+    :inspect => {
+      tab.click("Inspect the threads")
+      if tab.is_visible("Brush it") { tab.click("Brush it") }
+      tab.click("Done")
+    }
+    :leak_test => {
+      tab.click("Run the leak test")
+      wait(3s)
+      tab.click("Back to the bench")
+    }
+    :look_away => {
+      tab.click("Gearbox 8 bolts")
+      tab.click("Pull bolt 2")
+      tab.click("Water pump 6 bolts")
+    }
+    :storage_full(is_full) => tab.set_storage_full(is_full)
+  }
+}
+
+// A session only ever adds to its job, so the number of steps tells its records apart.
+fn is_in_stored_logbook(tab: BrowserTab, step_count: Int) -> Bool {
+  stored = tab.stored(:local, "logbook") else ""
+  stored.split('"').list().any(word => record_text.read(word)?.steps.size == step_count)
+}
+
+test "after any session, work is scrapped unasked only if it can still be replayed" (
+  session: Session,
+  is_for_the_coach: Bool,
+) {
+  set_time_limit(3m)
+  tab = open_bench("pump.gccccc.")
+  for deed in session { carry_out(tab, deed) }
+  step_count = tab.count(css(".steps li"))
+  is_safe = step_count == 0 or is_in_stored_logbook(tab, step_count)
+  if is_for_the_coach {
+    tab.visit("/#pump.cccccc.2x24")
+    tab.click("Try it with the coach")
+  } else {
+    tab.click("Take a fresh part")
+  }
+
+  expect tab.is_visible("Scrap it") != is_safe
 }
