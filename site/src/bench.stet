@@ -55,8 +55,8 @@ pub fn choose_cover(chosen: Cover) {
 // is no.
 pub fn take_fresh_part(wanted: Cover) -> Bool {
   current = copy @jobs[Int(wanted)]
-  if current.click_count() > 0 and not logbook.has(current) {
-    detail = "The {wanted.title.lower_ascii()} cover that you started hasn't been tested."
+  if not current.steps.is_empty() and not logbook.has_stored(current) {
+    detail = "Your work on the {wanted.title.lower_ascii()} cover isn't in a saved leak test."
     if not await dialog.confirm("Take a fresh part?", detail: detail, accept: "Scrap it") {
       return false
     }

@@ -9,6 +9,7 @@ import ./result_badge { ResultBadge }
 import ./seal
 import ./units { kilonewtons }
 
+const storage_key = "logbook"
 const most_entries = 20
 
 data Entry { record: Text, cover: Text, clicks: Int, weakest: Int, is_sealed: Bool }
@@ -18,7 +19,7 @@ Entry is fields.Fields
 data Saved { records: List<Text> = [] }
 Saved is Json
 
-live saved = storage.slot("logbook", Saved {})
+live saved = storage.slot(storage_key, Saved {})
 
 pub fn add(job: Assembly) {
   record = record_text.write(job)
@@ -29,8 +30,10 @@ pub fn add(job: Assembly) {
   })
 }
 
-pub fn has(job: Assembly) -> Bool {
-  @saved.value.records.any(record => record_text.read(record) == job)
+// This asks the browser, since the slot goes on showing an entry that it couldn't save.
+pub fn has_stored(job: Assembly) -> Bool {
+  stored = json.try_decode<Saved>(Storage.get(:local, storage_key) else "") else return false
+  stored.records.any(record => record_text.read(record) == job)
 }
 
 fn entry_for(record: Str) -> Entry? {
