@@ -73,3 +73,16 @@ test "after any session, work is scrapped unasked only if it can still be replay
 
   expect tab.is_visible("Scrap it") != is_safe
 }
+
+test "pulls that the browser won't save come with a warning, until they're saved" {
+  tab = open_bench("pump.cccccc.1x8")
+  tab.set_storage_full(true)
+  tab.click("Pull bolt 4")
+  expect tab.texts(css(".record .alert"))
+    == ["This browser won't save your work, so a reload would lose some or all of it."]
+  tab.set_storage_full(false)
+  tab.click("Pull bolt 2")
+  expect tab.count(css(".record .alert")) == 0
+  tab.reload()
+  expect tab.texts(css(".steps li")) == ["1 at 8", "4 at 24", "2 at 24"]
+}
