@@ -86,3 +86,22 @@ test "pulls that the browser won't save come with a warning, until they're saved
   tab.reload()
   expect tab.texts(css(".steps li")) == ["1 at 8", "4 at 24", "2 at 24"]
 }
+
+test "after any session, a reload keeps every cover's record, or else it was warned of" (
+  session: Session,
+) {
+  set_time_limit(3m)
+  tab = open_bench("pump.gccccc.")
+  for deed in session { carry_out(tab, deed) }
+  pump = tab.texts(css(".steps li"))
+  gearbox = List<Text>.filled(session.count(deed => deed == :look_away), "2 at 24")
+  is_warned = tab.count(css(".record .alert")) == 1
+  expect not is_warned or session.has(:storage_full(true))
+  tab.reload()
+  expect tab.browser_messages().has("Leave site?") == is_warned
+  if is_warned { return }
+  tab.click("Water pump 6 bolts")
+  expect tab.texts(css(".steps li")) == pump
+  tab.click("Gearbox 8 bolts")
+  expect tab.texts(css(".steps li")) == gearbox
+}
