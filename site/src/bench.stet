@@ -1,4 +1,5 @@
 // What's on the bench. Each cover has a job of its own, which this tab keeps through a reload.
+import router
 import widgets/dialog
 import ./assembly { Assembly }
 import ./coach
@@ -17,6 +18,7 @@ pub var torque: Torque = Torque.of(saved_number("torque")) else parts.specified_
 pub var swing: Swing? = none
 pub var shows_forces = false
 pub var is_coached = false
+pub var is_saved = true
 
 pub live job = @jobs[Int(@cover)]
 pub live advice: coach.Advice? = if @is_coached { coach.advise(@job, @torque) } else { none }
@@ -32,12 +34,22 @@ fn fresh_job(wanted: Cover) -> Assembly {
   Assembly(parts.delivered(wanted, Random.below(1_000_000)))
 }
 
-// If the browser refuses storage, the work still goes on, but a reload loses it.
-fn remember(key: Str, value: Str) { _ = Storage.set(:tab, key, value) }
+// A setting is soon put back, so it doesn't matter if the browser refuses it.
+fn remember_setting(key: Str, value: Str) { _ = Storage.set(:tab, key, value) }
 
+// Every job is saved, since the browser may have refused another cover's earlier.
 fn job_changed() {
   @swing = none
-  remember(@cover.name, record_text.write(@job))
+  @is_saved = true
+  for job in @jobs {
+    if not Storage.set(:tab, job.part.cover.name, record_text.write(job)) { @is_saved = false }
+  }
+}
+
+task guard_unsaved_work {
+  run while not @is_saved
+
+  await router.ask_before_leaving("Leave, and lose the work that couldn't be saved?")
 }
 
 fn perform(step: Step) {
@@ -47,7 +59,7 @@ fn perform(step: Step) {
 
 pub fn choose_cover(chosen: Cover) {
   @cover = chosen
-  remember("cover", chosen.name)
+  remember_setting("cover", chosen.name)
   job_changed()
 }
 
@@ -70,7 +82,7 @@ pub fn take_fresh_part(wanted: Cover) -> Bool {
 // The wrench's scale stops at both ends.
 pub fn set_torque(wanted: Int) {
   @torque = wanted.clamp(parts.lowest_torque, parts.highest_torque)
-  remember("torque", "{@torque}")
+  remember_setting("torque", "{@torque}")
 }
 
 pub fn show_forces(is_on: Bool) { @shows_forces = is_on }

@@ -81,6 +81,11 @@ view Record() {
       <h2>"The record"</h2>
       <p class="muted">{bench.job.click_count().with_noun("click", "clicks")}</p>
     </div>
+    if not bench.is_saved {
+      <p class="alert warning" role="alert">
+        "This browser won't save your work, so a reload would lose some or all of it."
+      </p>
+    }
     if bench.job.steps.is_empty() {
       <p class="muted">"Every pull is written here, so that it can be replayed."</p>
     } else {
