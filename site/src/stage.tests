@@ -1,5 +1,5 @@
 import test_tabs { BrowserTab, css }
-import ./page_helpers { open_bench, pull_bolts }
+import ./page_helpers { open_bench, pull_bolts, written_passes }
 
 with test_tabs
 
@@ -72,4 +72,13 @@ test "a pinched gasket leaves a gap under the cover" {
   // Under bolt 1 the cover rests as if on 10,000 N, and the gasket as if on 5,437 more.
   expect (tab.attribute(css("path.cover"), "d") else "").contains("L 45 55.0")
   expect gasket_outline(tab).contains("L 45 58.6")
+}
+
+test "a bolt that gains a few newtons isn't said to have clicked without turning" {
+  tab = open_bench("pump.cccccc.{written_passes([1, 4, 2, 5, 3, 6], [8, 16, 24, 24, 24, 24, 24])}")
+  tab.click("X-ray")
+  expect tab.texts(css(".force"))[0] == "14.9"
+  pull_bolts(tab, [1])
+  expect tab.texts(css(".force"))[0] == "15.0"
+  expect page_helpers.commentary(tab) == "Bolt 1 turned less than 1° and clicked at 24 N·m."
 }
