@@ -1,5 +1,11 @@
 import test_tabs { BrowserTab, css }
+import ./by_hand
+import ./crisscross
+import ./helpers { assembled }
+import ./joint { Step }
 import ./page_helpers { open_bench, pull_bolts, written_passes }
+import ./parts
+import ./record_text
 
 with test_tabs
 
@@ -81,4 +87,22 @@ test "a bolt that gains a few newtons isn't said to have clicked without turning
   pull_bolts(tab, [1])
   expect tab.texts(css(".force"))[0] == "15.0"
   expect page_helpers.commentary(tab) == "Bolt 1 turned less than 1° and clicked at 24 N·m."
+}
+
+// Each pass gains less than the one before, so these go through every size of gain down to none.
+test "a click is said not to turn its bolt exactly when it changes no force" {
+  set_time_limit(3m)
+  part = parts.delivered(each(Cover.pump, Cover.gearbox, Cover.axle), 1)
+  tab = open_bench(record_text.write(assembled(part, [])))
+  var steps = List<Step>(), idle_clicks = 0
+  while idle_clicks < part.cover.bolt_count {
+    for bolt in crisscross.order(part.cover) {
+      before = by_hand.work_out(part, steps)
+      steps.push(Step { bolt, act: :pull(24) })
+      pull_bolts(tab, [bolt + 1])
+      is_idle = by_hand.work_out(part, steps) == before
+      expect page_helpers.commentary(tab).contains("without turning") == is_idle
+      if is_idle { idle_clicks += 1 }
+    }
+  }
 }
