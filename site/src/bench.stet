@@ -10,7 +10,7 @@ import ./record_text
 import ./sound
 
 // The latest pull, for as long as it's the last thing that was done.
-pub data Swing { number: Int, bolt: Position, torque: Torque, degrees: Int, before: Joint }
+pub data Swing { number: Int, bolt: Position, torque: Torque, gain: Int, degrees: Int, before: Joint }
 
 var jobs: List<Assembly> = Cover.all.map(restored_job)
 pub var cover = Cover.from_name(Storage.get(:tab, "cover") else "") else Cover.gearbox
@@ -96,7 +96,8 @@ pub fn brush(bolt: Position) { perform(Step { bolt, act: :brush }) }
 pub fn pull(bolt: Position) {
   before = copy @job.joint
   perform(Step { bolt, act: :pull(@torque) })
+  gain = @job.joint.bolts[bolt].force - before.bolts[bolt].force
   degrees = @job.joint.bolts[bolt].degrees_turned() - before.bolts[bolt].degrees_turned()
-  @swing = Swing { number: @job.click_count(), bolt, torque: @torque, degrees, before }
+  @swing = Swing { number: @job.click_count(), bolt, torque: @torque, gain, degrees, before }
   sound.click()
 }

@@ -54,11 +54,13 @@ view Plan(joint: Joint) {
 
 fn commentary(latest: Swing?) -> Text {
   swing = latest else return "Press a bolt to pull it until the wrench clicks."
-  if swing.degrees == 0 {
-    "Bolt {swing.bolt + 1} clicked at {swing.torque} N·m without turning."
-  } else {
-    "Bolt {swing.bolt + 1} turned {swing.degrees}° and clicked at {swing.torque} N·m."
+  number = swing.bolt + 1
+  if swing.gain == 0 {
+    return "Bolt {number} clicked at {swing.torque} N·m without turning."
   }
+
+  angle: Text = if swing.degrees == 0 { "less than 1°" } else { "{swing.degrees}°" }
+  "Bolt {number} turned {angle} and clicked at {swing.torque} N·m."
 }
 
 view BoltButton(cover: Cover, position: Position, bolt: Bolt) {
