@@ -161,3 +161,10 @@ test "both sides' bars are to the same scale, even if one was tightened far hard
 
   expect widths == ["width: 100%;", "width: 20%;"]
 }
+
+test "a thread that's been brushed isn't drawn dirty, at either end of a replay" {
+  tab = open_tab("/#pump.gcrccc.2x8-i1-b1")
+  expect tab.count(css(".yours .dial.dirty")) == 2 and tab.count(css(".model .dial.dirty")) == 0
+  tab.type("Step", "30")
+  expect tab.count(css(".yours .dial.dirty")) == 1
+}
