@@ -16,7 +16,9 @@ pub fn frames(job: Assembly) -> List<Frame> {
       and look_alike(result[i].before, result[i - 1].joint)
   }
 
-  claim look_alike(result[result.size - 1].joint, job.joint)
+  // Nothing at all is lost between two frames, or after the last.
+  claim every i in 1..result.size { result[i].before == result[i - 1].joint }
+  claim result[result.size - 1].joint == job.joint
   claim result[result.size - 1].clicks == job.click_count()
 
   // They show every pull of the record, in its order.
