@@ -1,20 +1,17 @@
 // A job's replay, cut into the frames that the debrief shows.
 import ./assembly { Assembly }
-import ./joint { Joint, Step }
+import ./joint { Bolt, Joint, Step }
 import ./units { kilonewtons }
 
 // The first frame has no step, and shows the loose cover.
 pub data Frame { step: Step?, before: Joint, joint: Joint, clicks: Int }
 
-// A loose bolt that's inspected or brushed changes no force, so it gets no frame.
+// A loose bolt that's inspected or brushed changes no force, so it gets no frame of its own, and
+// shows in the one before.
 pub fn frames(job: Assembly) -> List<Frame> {
-  // The frames start from a fresh part, skip no change of force, and end where the job did.
-  claim result.size >= 1 and result[0].joint == Joint(job.part)
-  claim every i in 1..result.size {
-    result[i].step is some(step)
-      and result[i].joint == result[i].before.after(step)
-      and look_alike(result[i].before, result[i - 1].joint)
-  }
+  // The frames start from a fresh part, and each shows what its step did.
+  claim result.size >= 1 and differ_only_in_loose_threads(result[0].joint, Joint(job.part))
+  claim every i in 1..result.size { shows_its_step(result[i]) }
 
   // Nothing at all is lost between two frames, or after the last.
   claim every i in 1..result.size { result[i].before == result[i - 1].joint }
@@ -25,31 +22,32 @@ pub fn frames(job: Assembly) -> List<Frame> {
   claim result.flat_map(frame => pull_in(frame.step)) == job.steps.flat_map(step => pull_in(step))
 
   joints = job.replay()
-  var shown: List<Frame> = [Frame { step: none, before: joints[0], joint: joints[0], clicks: 0 }]
-  var clicks = 0
+  var shown = List<Frame>()
+  var latest = Frame { step: none, before: joints[0], joint: joints[0], clicks: 0 }
   for i, step in job.steps {
-    invariant every k in 1..shown.size {
-      shown[k].step is some(taken)
-        and shown[k].joint == shown[k].before.after(taken)
-        and look_alike(shown[k].before, shown[k - 1].joint)
-    }
+    spec so_far = shown + [latest]
 
-    invariant shown.flat_map(frame => pull_in(frame.step))
+    invariant latest.joint == joints[i]
+    invariant latest.clicks == job.steps[..i].count(it => it.act is :pull(_))
+    invariant differ_only_in_loose_threads(so_far[0].joint, joints[0])
+    invariant every k in 1..shown.size { shows_its_step(shown[k]) }
+    invariant shown.is_empty() or shows_its_step(latest)
+    invariant every k in 1..so_far.size { so_far[k].before == so_far[k - 1].joint }
+    invariant shown.flat_map(frame => pull_in(frame.step)) + pull_in(latest.step)
       == job.steps[..i].flat_map(it => pull_in(it))
-    invariant look_alike(shown[shown.size - 1].joint, joints[i])
-    invariant clicks
-      == shown[shown.size - 1].clicks
-      == job.steps[..i].count(it => it.act is :pull(_))
 
-    if step.act is :pull(_) {
-      clicks += 1
-    } else if not joints[i].bolts[step.bolt].is_tightened() {
-      continue
+    is_pull = step.act is :pull(_)
+    if is_pull or joints[i].bolts[step.bolt].is_tightened() {
+      clicks = if is_pull { latest.clicks + 1 } else { latest.clicks }
+      shown.push(latest)
+      latest = Frame { step, before: joints[i], joint: joints[i + 1], clicks }
+    } else {
+      prove differ_only_in_loose_threads(joints[i + 1], joints[i])
+      latest.joint = joints[i + 1]
     }
-
-    shown.push(Frame { step, before: joints[i], joint: joints[i + 1], clicks })
   }
 
+  shown.push(latest)
   shown
 }
 
@@ -57,10 +55,16 @@ spec fn pull_in(step: Step?) -> [Step] {
   if step is some(taken) and taken.act is :pull(_) { [taken] } else { [] }
 }
 
-spec fn look_alike(a: Joint, b: Joint) -> Bool {
-  a.cover == b.cover
-    and a.damage == b.damage
-    and every i, bolt in a.bolts { bolt.force == b.bolts[i].force }
+spec fn shows_its_step(frame: Frame) -> Bool {
+  frame.step is some(step) and differ_only_in_loose_threads(frame.joint, frame.before.after(step))
+}
+
+spec fn differ_only_in_loose_threads(a: Joint, b: Joint) -> Bool {
+  a.cover == b.cover and a.damage == b.damage and a.bolts.map(if_tight) == b.bolts.map(if_tight)
+}
+
+spec fn if_tight(bolt: Bolt) -> Bolt? {
+  if bolt.force == 0 and bolt.clicked_at == 0 { none } else { bolt }
 }
 
 pub fn Frame.caption(self) -> Text {
