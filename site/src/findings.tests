@@ -1,5 +1,5 @@
 import ./crisscross
-import ./helpers { any_job, clean_part, joint_after, part_with, passes, pull }
+import ./helpers { any_job, clean_part, inspect, joint_after, part_with, passes, pull }
 import ./joint { Step }
 import ./parts { Cover }
 
@@ -59,4 +59,10 @@ test "a leak always gets a finding" (cover: Cover, threads: List<Thread>, steps:
   finished = crisscross.assemble(any_job(cover, threads, []).part)
   joint = any_job(cover, threads, finished.steps + steps).joint
   expect seal.is_sealed(joint) or not findings(joint).is_empty()
+}
+
+test "a bolt that had full torque before it was backed out isn't said never to have had it" {
+  steps = passes(star, [8, 16, 24, 24, 24]) + [inspect(1), pull(1, 16)]
+  expect details(joint_after(clean_part(:pump), steps))[0]
+    == "The wrench stopped short of 24 N·m in the last tightening of bolt 1."
 }
