@@ -66,3 +66,34 @@ test "a bolt that had full torque before it was backed out isn't said never to h
   expect details(joint_after(clean_part(:pump), steps))[0]
     == "The wrench stopped short of 24 N·m in the last tightening of bolt 1."
 }
+
+// The settings at which a bolt was pulled after it was last out, going by the record alone.
+fn last_tightening(steps: [Step], bolt: Int) -> List<Int> {
+  var settings = List<Int>()
+  for step in steps.filter(it => it.bolt == bolt) {
+    if step.act is :pull(torque) { settings.push(torque) } else { settings.clear() }
+  }
+
+  settings
+}
+
+test "what the debrief says of the wrench is borne out by the record" (
+  cover: Cover,
+  steps: List<Step>,
+) {
+  job = any_job(cover, [], steps)
+  bolts = List.filled_by(cover.bolt_count, bolt => bolt)
+  highest = bolts.map(bolt => last_tightening(job.steps, bolt).max() else 0)
+  (cause, opening, lowest, most) = each(
+    (Cause.missed, "Nothing was clamping at", 0, 0),
+    (Cause.low, "The wrench stopped short of 24 N·m in the last tightening of", 4, 23),
+    (Cause.high, "The wrench was set above 24 N·m at", 25, 40),
+  )
+  blamed = bolts.filter(bolt => lowest <= highest[bolt] <= most)
+  said = findings(job.joint).first_where(finding => finding.cause == cause)?.detail
+  if blamed.is_empty() {
+    expect said is none
+  } else {
+    expect said == "{opening} {name_bolts(blamed)}."
+  }
+}
