@@ -110,7 +110,7 @@ fn explain(cause: Cause, joint: Joint, positions: [Int]) -> Text {
       + "That took {worst(positions.map(i => joint.damage[i].crushed))} from the seal for good."
     :dirty => "The wrench clicked as usual at {bolts}, but friction absorbed "
       + "{worst(positions.map(i => ledger(joint.bolts[i]).absorbed))} of the clamping force."
-    :low => "The wrench never got to {specified_torque} N·m at {bolts}."
+    :low => "The wrench stopped short of {specified_torque} N·m in the last tightening of {bolts}."
     :high => "The wrench was set above {specified_torque} N·m at {bolts}."
     :relaxed => "After the click, {bolts} lost "
       + "{worst(positions.map(i => ledger(joint.bolts[i]).relaxed))} as the bolts nearby were pulled."

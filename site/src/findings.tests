@@ -28,7 +28,7 @@ test "a dirty thread is blamed, and nothing else" {
 test "bolts that were missed are told from those that were left low" {
   expect details(joint_after(clean_part(:pump), [pull(1, 8), pull(4, 8)])) == [
     "Nothing was clamping at bolts 2, 3, 5 and 6.",
-    "The wrench never got to 24 N·m at bolts 1 and 4.",
+    "The wrench stopped short of 24 N·m in the last tightening of bolts 1 and 4.",
   ]
 }
 
