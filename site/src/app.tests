@@ -149,3 +149,10 @@ test "a key that's held down pulls its bolt once" {
   tab.key_up("1")
   expect tab.is_visible("1 click")
 }
+
+test "the X-ray doesn't flash on and off while its key is held down" {
+  tab = open_bench("pump.cccccc.")
+  tab.key_down("x")
+  tab.key_repeat("x")
+  expect tab.is_checked("X-ray")
+}
