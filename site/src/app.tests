@@ -156,3 +156,14 @@ test "the X-ray doesn't flash on and off while its key is held down" {
   tab.key_repeat("x")
   expect tab.is_checked("X-ray")
 }
+
+test "holding any key does what one press does, unless it's one that winds the wrench" {
+  every_key = "abcdefghijklmnopqrstuvwxyz0123456789,."
+  at = each(0..every_key.size)
+  name = every_key[at..=at]
+  tab = open_bench("axle.cccccccccccc.")
+  tab.key_down(name)
+  pressed_once = tab.screen()
+  tab.key_repeat(name)
+  expect (tab.screen() != pressed_once) == (name == "," or name == ".")
+}
