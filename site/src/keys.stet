@@ -24,9 +24,11 @@ live bolt_commands = List.filled_by(bench.cover.bolt_count, i => {
 
 pub fn press(event: KeyEvent) {
   pressed = @listener.press(event, @bolt_commands + tool_commands) else return
+
+  // A key that's held down winds the wrench along its scale. Any other counts as one press.
+  if event.repeat and pressed is not :adjust(_) { return }
   match pressed {
-    // A key that's held down is one pull, and not a record full of them.
-    :pull(bolt) => if not event.repeat { bench.pull(bolt) }
+    :pull(bolt) => bench.pull(bolt)
     :set(torque) => bench.set_torque(torque)
     :adjust(change) => bench.set_torque(bench.torque + change)
     :x_ray => bench.show_forces(not bench.shows_forces)
