@@ -10,7 +10,14 @@ import ./record_text
 import ./sound
 
 // The latest pull, for as long as it's the last thing that was done.
-pub data Swing { number: Int, bolt: Position, torque: Torque, gain: Int, degrees: Int, before: Joint }
+pub data Swing {
+  number: Int,
+  bolt: Position,
+  torque: Torque,
+  gain: Int,
+  degrees: Int,
+  before: Joint,
+}
 
 var jobs: List<Assembly> = Cover.all.map(restored_job)
 pub var cover = Cover.from_name(Storage.get(:tab, "cover") else "") else Cover.gearbox
