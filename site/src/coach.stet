@@ -2,7 +2,7 @@
 import ./assembly { Assembly }
 import ./crisscross { Pull }
 import ./gasket { Damage }
-import ./joint { Joint }
+import ./joint { Joint, Step }
 import ./parts { Position, Torque }
 import ./seal
 
@@ -43,7 +43,7 @@ pub fn advise(job: Assembly, setting: Torque) -> Advice {
 }
 
 spec fn is_harmless(joint: Joint, pull: Pull) -> Bool {
-  if joint.after(pull.step()) returns pulled {
+  if joint.after(Step { bolt: pull.bolt, act: :pull(pull.torque) }) returns pulled {
     every damage in pulled.damage { damage == Damage {} }
   }
 }

@@ -1,7 +1,6 @@
 import test_tabs { BrowserTab, css, wait }
 import ./gasket { Damage }
 import ./helpers { any_job, assembled, clean_part, inspect, pull }
-import ./joint { Step }
 import ./page_helpers { open_bench }
 import ./parts { Cover, Thread }
 import ./seal

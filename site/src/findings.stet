@@ -14,6 +14,10 @@ pub data Ledger { promised: Int, absorbed: Int, relaxed: Int, actual: Int }
 pub fn ledger(bolt: Bolt) -> Ledger {
   claim result.actual == bolt.force and result.absorbed >= 0 and result.relaxed >= 0
   claim result.promised == result.absorbed + result.relaxed + result.actual
+  claim result.promised == 625 * bolt.clicked_at
+
+  // A thread is blamed exactly when it's dirty and its bolt has been pulled.
+  claim (result.absorbed > 0) == (bolt.thread != :clean and bolt.clicked_at > 0)
 
   promised = Thread.clean.force_at(bolt.clicked_at)
   reached = bolt.thread.force_at(bolt.clicked_at)

@@ -198,6 +198,19 @@ pub proof fn taking_a_bolt_out_releases_it(joint: Joint, step: Step) {
   claim every i, bolt in joint.bolts { i == step.bolt or after[i] == bolt }
 }
 
+// The bench's tags and the debrief's causes go by the highest setting at which a bolt has clicked.
+pub proof fn a_bolt_remembers_its_highest_click(joint: Joint, step: Step) {
+  require step.bolt < joint.bolts.size
+
+  spec after = joint.after(step).bolts
+  claim after[step.bolt].clicked_at == match step.act {
+    :pull(torque) => max(joint.bolts[step.bolt].clicked_at, torque)
+    :inspect | :brush => 0
+  }
+
+  claim every i, bolt in joint.bolts { i == step.bolt or after[i].clicked_at == bolt.clicked_at }
+}
+
 // Clicking a bolt again and again can neither make a seal nor spoil one.
 pub proof fn a_click_that_turns_nothing_changes_nothing(
   joint: Joint,
