@@ -11,6 +11,16 @@ Choose a cover, inspect its threads, set the wrench, and press the bolts in any 
 
 It's written in Stet, whose pages are experimental. It has been tried only in Chromium.
 
+## Questions for the owner
+
+SPEC.md doesn't settle these. Each could mislead a learner or lose their work, so they should be answered before a release.
+
+1. **Should the coach scrap a cover that would pass?** It says to for any damage at all. A clean water pump that's tightened in circles at 8, 16, 24, 24 and 24 N·m seals with 13.5 kN, and the coach says to take a fresh part. It could carry on for as long as the crisscross would still seal.
+2. **Should "Why it leaks" list only what made it leak?** It lists every departure from the work order. A rusty bolt at 30 N·m, on a pump that's otherwise by the book, gets "Too much torque" as well as "Dirty threads", although 40 N·m and another pass would have sealed it. The faults that played no part could go under a heading of their own.
+3. **Should a pull be blamed for a lean that was already there?** Backing bolts 3, 4 and 5 out of a finished pump does no harm, but touching up bolt 1 by 289 N then pinches the gasket by 13.8 kN. Backing out could pinch too, or a pull could answer only for the lean that it adds. Either would change what some old links show.
+4. **Should a link with no checksum still open?** If it's cut between two steps, a sealed cover can be shown to leak, under a warning. Refusing such links would break every one that the first version shared.
+5. **Should untested work outlast its tab?** Closing a tab drops it without a question. The page could ask first, or keep it for the whole browser, where the next learner would find it.
+
 ## The model
 
 The numbers were chosen for teaching, and weren't measured on a real joint. Forces are whole newtons, and every division drops its remainder. These rules are all that's needed to check a verdict by hand.
@@ -47,7 +57,7 @@ The crisscross isn't the only sequence that seals. Circles do too if they rise s
 These are proved, for calls that return. No proof covers a handler or a view, or says that a call can't panic.
 
 - **A bolt's clamping force is never negative.**
-- **The record is complete, and replaying it gives identical forces.** A cover's state is always what its recorded steps make of a fresh part, and a replay passes through each of those states. The debrief's frames show every pull in order, each frame is one step on from the last, and they end with the job's own forces and damage.
+- **The record is complete, and replaying it gives identical forces.** A cover's state is always what its recorded steps make of a fresh part, and a replay passes through each of those states. The debrief's frames show every pull in order, each frame's forces and damage are one step on from the last's, and they end with the job's own forces, damage and threads.
 - **The seal is judged by force.** A cover passes exactly when every spot on the gasket has 12 kN, and two covers with the same bolt forces and the same damage get the same verdict, whatever their wrenches did. A click that turns nothing changes no force and does no damage.
 - **The model follows the rules above,** from a pull to the verdict, to the newton. That leaves out the paragraph on circles.
 - **Whatever those rules say, the results make sense:**
@@ -65,14 +75,16 @@ These are only tested:
 - That the crisscross seals every part, and which circles do.
 - That obeying the coach always gets to the end, and so seals any cover whose gasket is still unharmed.
 - That a record is refused if it's damaged in other ways, such as a character that's lost or added, or two steps that are swapped. Its checksum catches accidents, and not a forgery.
-- That the debrief's checks blame the right causes, and all of its wording.
-- All that the page draws, does and stores, including that each press adds its one step to the record. The page tests read back its figures and drawings, and follow whole jobs from the bench to a shared link, beside a separate version of the rules above.
+- That the debrief's checks find the right faults, and all of its wording. Nothing says that each fault that it lists played a part in the leak.
+- All that the page draws, does and stores, including that each press adds its one step to the record, and that it asks or warns before a fresh part or a reload loses any work. The page tests read back its figures and drawings, and follow whole jobs from the bench to a shared link, beside a separate version of the rules above.
 
 Nothing checks how the click sounds, or how the animations move.
 
 ## What's kept
 
-Each tab keeps its work in progress through a reload. The browser keeps the last twenty leak tests, and whether the sound is muted. Nothing is sent anywhere. A record holds steps and no forces, so a change to the model's numbers changes what old links show.
+Each tab keeps its work in progress through a reload, until it's closed. If the browser won't save it, the bench says so, and the browser asks before the page is left. Taking a fresh part asks first, unless the old one is untouched or its record is among the saved leak tests. A saved job that can't be read gives way to a fresh part.
+
+The browser keeps the last twenty leak tests, and whether the sound is muted. If two tabs finish a test within a few milliseconds, one of the two may not be kept. Nothing is sent anywhere. A record holds steps and no forces, so a change to the model's numbers changes what old links show.
 
 A record starts with its own size and checksum. The page's first version wrote neither, so there's no telling whether one of its links is whole. Such a link still opens, under a warning that says so. Work and leak tests that it saved in the browser are read with no warning.
 
