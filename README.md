@@ -11,16 +11,6 @@ Choose a cover, inspect its threads, set the wrench, and press the bolts in any 
 
 It's written in Stet, whose pages are experimental. It has been tried only in Chromium.
 
-## Questions for the owner
-
-SPEC.md doesn't settle these. Each could mislead a learner or lose their work, so they should be answered before a release.
-
-1. **Should the coach scrap a cover that would pass?** It says to for any damage at all. A clean water pump that's tightened in circles at 8, 16, 24, 24 and 24 N·m seals with 13.5 kN, and the coach says to take a fresh part. It could carry on for as long as the crisscross would still seal.
-2. **Should "Why it leaks" list only what made it leak?** It lists every departure from the work order. A rusty bolt at 30 N·m, on a pump that's otherwise by the book, gets "Too much torque" as well as "Dirty threads", although 40 N·m and another pass would have sealed it. The faults that played no part could go under a heading of their own.
-3. **Should a pull be blamed for a lean that was already there?** Backing bolts 3, 4 and 5 out of a finished pump does no harm, but touching up bolt 1 by 289 N then pinches the gasket by 13.8 kN. Backing out could pinch too, or a pull could answer only for the lean that it adds. Either would change what some old links show.
-4. **Should a link with no checksum still open?** If it's cut between two steps, a sealed cover can be shown to leak, under a warning. Refusing such links would break every one that the first version shared.
-5. **Should untested work outlast its tab?** Closing a tab drops it without a question. The page could ask first, or keep it for the whole browser, where the next learner would find it.
-
 ## The model
 
 The numbers were chosen for teaching, and weren't measured on a real joint. Forces are whole newtons, and every division drops its remainder. These rules are all that's needed to check a verdict by hand.
@@ -87,6 +77,12 @@ Each tab keeps its work in progress through a reload, until it's closed. If the 
 The browser keeps the last twenty leak tests, and whether the sound is muted. If two tabs finish a test within a few milliseconds, one of the two may not be kept. Nothing is sent anywhere. A record holds steps and no forces, so a change to the model's numbers changes what old links show.
 
 A record starts with its own size and checksum. The page's first version wrote neither, so there's no telling whether one of its links is whole. Such a link still opens, under a warning that says so. Work and leak tests that it saved in the browser are read with no warning.
+
+## Limits
+
+- **A pull answers for a lean that was already there.** Backing bolts 3, 4 and 5 out of a finished pump does no harm, but touching up bolt 1 by 289 N then pinches the gasket by 13.8 kN. The rule stays, so that shared links keep their verdicts.
+- **A link with no checksum still opens,** under its warning. If it's been cut between two steps, a sealed cover can be shown to leak.
+- **Untested work ends with its tab,** and closing the tab doesn't ask first. A classroom's browser is shared, so the next learner would otherwise find it.
 
 ## The code
 
