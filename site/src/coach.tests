@@ -1,7 +1,7 @@
 import test_tabs { BrowserTab, css, wait }
 import ./gasket { Damage }
-import ./helpers { any_job, assembled, clean_part, inspect, pull }
-import ./page_helpers { open_bench }
+import ./helpers { any_job, assembled, clean_part, inspect, passes, pull }
+import ./page_helpers { open_bench, written_passes }
 import ./parts { Cover, Thread }
 import ./seal
 
@@ -96,6 +96,32 @@ test "the latest pull is the first to be undone" {
   expect advise(job, 8) == :back_out(4)
 }
 
+const harmed_but_holds = "This gasket is harmed, but it holds. Run the leak test."
+
+test "a cover whose pinch is slight enough is coached on to a pass, with no more harm" {
+  var job = assembled(clean_part(:pump), [pull(1, 18)])
+  damage = copy job.joint.damage
+  expect damage[0].pinched == 2625
+  expect obey(edit job).words() == harmed_but_holds
+  expect seal.is_sealed(job.joint) and job.joint.damage == damage
+}
+
+fn redone_after_a_pinch(torques: [Int]) -> Assembly {
+  assembled(clean_part(:pump), [pull(1, 19), inspect(1)] + passes([1, 4, 2, 5, 3, 6], torques))
+}
+
+test "a cover that a fresh crisscross wouldn't seal is scrapped" {
+  job = assembled(clean_part(:pump), [pull(1, 19)])
+  expect job.joint.damage[0].pinched == 3042 and advise(job, 24) == :scrap
+  expect seal.weakest_force(redone_after_a_pinch([8, 16, 24, 24, 24]).joint) == 11_746
+}
+
+test "a cover that passes as it stands is tested, even if a fresh crisscross wouldn't seal it" {
+  job = redone_after_a_pinch([8, 16, 24, 27, 27, 27])
+  expect seal.weakest_force(job.joint) == 13_720
+  expect advise(job, 27).words() == harmed_but_holds
+}
+
 fn words_after(steps: [Step]) -> Text {
   advise(assembled(clean_part(:pump), [1, 2, 3, 4, 5, 6].map(inspect) + steps), 8).words()
 }
@@ -126,6 +152,16 @@ test "the coach points at a bolt only once the wrench is set for it" with test_t
   }
 
   expect advice_on(tab) == "That's every pass. Run the leak test."
+  tab.click("Run the leak test")
+  wait(3s)
+  expect tab.is_visible("It's sealed")
+}
+
+test "the coach sends a pump that was tightened in circles to the test, which it passes"
+    with test_tabs {
+  tab = open_bench("pump.cccccc.{written_passes([1, 2, 3, 4, 5, 6], [8, 16, 24, 24, 24])}")
+  tab.click("Coach")
+  expect advice_on(tab) == harmed_but_holds
   tab.click("Run the leak test")
   wait(3s)
   expect tab.is_visible("It's sealed")
