@@ -16,10 +16,15 @@ pub type Advice =
   | test
 
 pub fn advise(job: Assembly, setting: Torque) -> Advice {
-  // It gives up on a cover exactly when the gasket is already harmed.
-  claim (result == :scrap) == any damage in job.joint.damage { damage != Damage {} }
+  spec is_harmed = any damage in job.joint.damage { damage != Damage {} }
 
-  // No pull that it asks for harms the gasket.
+  // It gives up on just the harmed covers that neither pass now nor would after a fresh crisscross.
+  claim (result == :scrap)
+    == (is_harmed
+      and not seal.is_sealed(job.joint)
+      and not seal.is_sealed(crisscross.redone(job.joint)))
+
+  // No pull that it asks for adds to the gasket's damage.
   claim if result is :pull(next) { next.torque == setting and is_harmless(job.joint, next) }
 
   // It never sends a cover to a leak test that it would fail.
@@ -44,7 +49,7 @@ pub fn advise(job: Assembly, setting: Torque) -> Advice {
 
 spec fn is_harmless(joint: Joint, pull: Pull) -> Bool {
   if joint.after(Step { bolt: pull.bolt, act: :pull(pull.torque) }) returns pulled {
-    every damage in pulled.damage { damage == Damage {} }
+    pulled.damage == joint.damage
   }
 }
 

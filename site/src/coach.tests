@@ -1,9 +1,12 @@
 import test_tabs { BrowserTab, css, wait }
+import ./by_hand
 import ./gasket { Damage }
-import ./helpers { any_job, assembled, clean_part, inspect, passes, pull }
+import ./helpers { any_job, assembled, brush, clean_part, inspect, passes, pull }
 import ./page_helpers { open_bench, written_passes }
 import ./parts { Cover, Thread }
 import ./seal
+
+const harmed_but_holds = "This gasket is harmed, but it holds. Run the leak test."
 
 // Does as the coach says, and returns the advice that ended the job.
 fn obey(edit job: Assembly) -> Advice {
@@ -29,22 +32,32 @@ test "obeying the coach seals any fresh part" (cover: Cover, threads: List<Threa
 
 fn is_harmed(job: Assembly) -> Bool { job.joint.damage.any(damage => damage != Damage {}) }
 
-// The coach may give up only on a gasket that was harmed before it was asked.
+// Every bolt is backed out and brushed, and then gets all five passes.
+fn fresh_crisscross(cover: Cover) -> List<Step> {
+  numbers = crisscross.order(cover).map(position => position + 1)
+  numbers.map(brush) + passes(numbers, [8, 16, 24, 24, 24])
+}
+
+// Whether a cover passes now, or would after a fresh crisscross, is worked out by hand.
 fn expect_rescue(start: Assembly) {
   var job = copy start
   ending = obey(edit job)
-  if is_harmed(start) {
-    expect ending == :scrap and job == start
-  } else {
-    expect ending == :test and seal.is_sealed(job.joint) and not is_harmed(job)
-  }
+  passes_now = by_hand.work_out(start.part, start.steps).seals()
+  redone = by_hand.work_out(start.part, start.steps + fresh_crisscross(start.part.cover))
+  expect (ending == :scrap) == not (passes_now or redone.seals())
+  expect job.joint.damage == start.joint.damage
+  if ending == :scrap or (passes_now and is_harmed(start)) { expect job == start }
+  if ending == :scrap { return }
+  expect by_hand.work_out(job.part, job.steps).seals()
+  expect ending.words()
+    == if is_harmed(start) { harmed_but_holds } else { "That's every pass. Run the leak test." }
 }
 
 fn inspected(cover: Cover, steps: [Step]) -> Assembly {
   assembled(clean_part(cover), List.filled_by(cover.bolt_count, i => inspect(i + 1)) + steps)
 }
 
-test "after any start, the coach seals the cover unless the gasket was already harmed" (
+test "after any start, the coach scraps just a cover that's past saving, and seals any other" (
   cover: Cover,
   threads: List<Thread>,
   steps: List<Step>,
@@ -83,6 +96,22 @@ test "the coach rescues a cover from any run of pulls that has done no harm yet"
   expect_rescue(job)
 }
 
+// A generated gasket is seldom only slightly harmed, so this skips any step that would ruin it.
+test "the coach saves a slightly harmed cover if it can, wherever the job has got to" (
+  cover: Cover,
+  threads: List<Thread>,
+  steps: List<Step>,
+) {
+  wild = any_job(cover, threads, steps)
+  book = crisscross.pulls(cover).map(it => it.step())
+  var job = assembled(wild.part, book[..each(0..=5) * cover.bolt_count])
+  for step in wild.steps {
+    if job.joint.after(step).damage.all(damage => damage.loss() < 3500) { job.perform(step) }
+  }
+
+  expect_rescue(job)
+}
+
 test "the coach has a stray bolt backed out, if pulling the one beside it would pinch the gasket" {
   job = inspected(:gearbox, [pull(2, 8)])
   expect not is_harmed(job) and is_harmed(inspected(:gearbox, [pull(2, 8), pull(1, 8)]))
@@ -95,8 +124,6 @@ test "the latest pull is the first to be undone" {
   job = inspected(:axle, [pull(1, 8), pull(7, 8), pull(5, 8)])
   expect advise(job, 8) == :back_out(4)
 }
-
-const harmed_but_holds = "This gasket is harmed, but it holds. Run the leak test."
 
 test "a cover whose pinch is slight enough is coached on to a pass, with no more harm" {
   var job = assembled(clean_part(:pump), [pull(1, 18)])

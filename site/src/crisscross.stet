@@ -1,6 +1,6 @@
 // The gradual crisscross, which the debrief holds up beside the learner's own sequence.
 import ./assembly { Assembly }
-import ./joint { Step }
+import ./joint { Joint, Step }
 import ./parts { Cover, Part, Position, Torque }
 
 pub data Pass { torque: Torque, purpose: Text }
@@ -44,4 +44,12 @@ pub fn assemble(part: Part) -> Assembly {
 
   for pull in pulls(part.cover) { job.perform(pull.step()) }
   job
+}
+
+// What would come of backing out and brushing every bolt, and then making every pass.
+pub fn redone(joint: Joint) -> Joint {
+  var trial = copy joint
+  for bolt in 0..joint.bolts.size { trial = trial.after(Step { bolt, act: :brush }) }
+  for pull in pulls(joint.cover) { trial = trial.after(pull.step()) }
+  trial
 }

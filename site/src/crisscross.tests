@@ -17,3 +17,13 @@ test "the crisscross seals any part, evenly and without harm" (
   expect joint.forces().all(force => 13_500 <= force <= 15_000)
   expect joint.damage.all(damage => damage.loss() == 0)
 }
+
+test "redoing any job gives the forces of a job by the book, and leaves the gasket as it was" (
+  cover: Cover,
+  threads: List<Thread>,
+  steps: List<Step>,
+) {
+  job = any_job(cover, threads, steps)
+  expect redone(job.joint).forces() == assemble(job.part).joint.forces()
+  expect redone(job.joint).damage == job.joint.damage
+}
