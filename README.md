@@ -42,6 +42,10 @@ For example, on a clean gearbox, pull bolt 2 and then bolt 1 at 8 N·m. Bolt 1 h
 
 The crisscross isn't the only sequence that seals. Circles do too if they rise slowly enough, and the more bolts there are, the slower that is. With clean threads, start at some setting, add that much on each circle until you reach 24 N·m, and then go round three more times. That seals the water pump for a rise of 4 to 10 N·m, the gearbox for 4 to 8 and the rear axle for 4 or 5, and not for any larger one.
 
+## The coach and the debrief
+
+On an unharmed gasket, the coach goes through the whole crisscross. On a harmed one, it calls for the leak test as soon as the cover would pass. Until then it coaches on if a *fresh crisscross* would seal the cover, and otherwise says to scrap it. A fresh crisscross has every bolt backed out and brushed, and then all five passes.
+
 ## The rules that it keeps
 
 These are proved, for calls that return. No proof covers a handler or a view, or says that a call can't panic.
@@ -57,13 +61,14 @@ These are proved, for calls that return. No proof covers a handler or a view, or
   - A pull raises no bolt but its own, and a dirty thread gives less force than a clean one at every setting.
   - A pull at 28 N·m or less never crushes the gasket. One that leaves every bolt as tight as the one across from it never pinches it.
 - **A written record reads back as the same job,** and it's refused if it's cut short anywhere or has one byte changed. That's of the records that this version writes. For older ones, see "What's kept".
-- **The coach does no harm.** No step that it asks for damages the gasket, it calls for the leak test only on a cover that will pass, and it says to scrap a cover exactly when the gasket is already damaged. That holds because it tries the rest of the crisscross on a copy each time, and has a bolt backed out if that ends badly.
+- **The coach does no harm.** No step that it asks for adds damage, and it calls for the leak test only on a cover that will pass. That holds because it tries the rest of the crisscross on a copy each time, and has a bolt backed out if that ends badly.
+- **The coach scraps no good cover.** It says to scrap a cover exactly when the gasket is harmed, and the cover neither passes now nor would after a fresh crisscross. It says "harmed, but it holds" of just the harmed covers that pass. Working out the fresh crisscross is only tested.
 - The debrief's list of causes has just those that its own checks find at some bolt, and it's never empty for a leak.
 
 These are only tested:
 
-- That the crisscross seals every part, and which circles do.
-- That obeying the coach always gets to the end, and so seals any cover whose gasket is still unharmed.
+- That the crisscross seals every part whose gasket is unharmed, so that none of those needs scrapping, and which circles seal.
+- That obeying the coach always gets to the end, and so seals any cover that it doesn't scrap at once.
 - That a record is refused if it's damaged in other ways, such as a character that's lost or added, or two steps that are swapped. Its checksum catches accidents, and not a forgery.
 - That the debrief's checks find the right faults, and all of its wording. Nothing says that each fault that it lists played a part in the leak.
 - All that the page draws, does and stores, including that each press adds its one step to the record, and that it asks or warns before a fresh part or a reload loses any work. The page tests read back its figures and drawings, and follow whole jobs from the bench to a shared link, beside a separate version of the rules above.

@@ -14,6 +14,7 @@ pub type Advice =
   | set_wrench(Pull)
   | pull(Pull)
   | test
+  | test_harmed
 
 pub fn advise(job: Assembly, setting: Torque) -> Advice {
   spec is_harmed = any damage in job.joint.damage { damage != Damage {} }
@@ -28,19 +29,26 @@ pub fn advise(job: Assembly, setting: Torque) -> Advice {
   claim if result is :pull(next) { next.torque == setting and is_harmless(job.joint, next) }
 
   // It never sends a cover to a leak test that it would fail.
-  claim if result == :test { seal.is_sealed(job.joint) }
+  claim if result is :test | :test_harmed { seal.is_sealed(job.joint) }
+
+  // A harmed cover that passes goes straight to the test, and no other is said to be harmed.
+  claim (result == :test_harmed) == (is_harmed and seal.is_sealed(job.joint))
 
   // It has a bolt backed out only if that bolt is tight.
   claim if result is :back_out(bolt) { job.joint.bolts[bolt].is_tightened() }
 
-  if job.joint.is_damaged() { return :scrap }
+  if job.joint.is_damaged() {
+    if seal.is_sealed(job.joint) { return :test_harmed }
+    if not seal.is_sealed(crisscross.redone(job.joint)) { return :scrap }
+  }
+
   for position, bolt in job.joint.bolts {
     if not bolt.is_inspected { return :inspect(position) }
     if bolt.thread != :clean { return :brush(position) }
   }
 
   // A stray pull can do no harm by itself, and still leave the cover so that the next one does.
-  // Backing bolts out is always safe, and the crisscross suits a cover on which they're all loose.
+  // Backing bolts out is always safe, and the crisscross suits this cover once they're all loose.
   rest = pulls_left(job)
   if not ends_well(job.joint, rest) { return :back_out(latest_tight_bolt(job)) }
   next = rest.first() else return :test
@@ -78,7 +86,7 @@ fn ends_well(joint: Joint, pulls: [Pull]) -> Bool {
     invariant if done == 0 { trial == joint } else { is_harmless(joint, pulls[0]) }
 
     trial = trial.after(pull.step())
-    if trial.is_damaged() { return false }
+    if trial.damage != joint.damage { return false }
   }
 
   seal.is_sealed(trial)
@@ -86,7 +94,7 @@ fn ends_well(joint: Joint, pulls: [Pull]) -> Bool {
 
 fn latest_tight_bolt(job: Assembly) -> Position {
   latest = job.steps.last_where(step => job.joint.bolts[step.bolt].is_tightened())
-  latest?.bolt else panic("the crisscross seals a cover whose bolts are all clean and loose")
+  latest?.bolt else panic("the crisscross seals this cover once its bolts are all clean and loose")
 }
 
 pub fn Advice.words(self) -> Text {
@@ -99,6 +107,7 @@ pub fn Advice.words(self) -> Text {
     :set_wrench(next) => "{name_pass(next)} Set the wrench to {next.torque} N·m."
     :pull(next) => "{name_pass(next)} Pull bolt {next.bolt + 1}."
     :test => "That's every pass. Run the leak test."
+    :test_harmed => "This gasket is harmed, but it holds. Run the leak test."
   }
 }
 

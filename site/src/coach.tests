@@ -18,7 +18,7 @@ fn obey(edit job: Assembly) -> Advice {
       :brush(bolt) => job.perform(Step { bolt, act: :brush })
       :set_wrench(next) => setting = next.torque
       :pull(next) => job.perform(Step { bolt: next.bolt, act: :pull(setting) })
-      :scrap | :test => return advice
+      :scrap | :test | :test_harmed => return advice
     }
   }
 
