@@ -133,6 +133,61 @@ test "the debrief names the causes, and gives this cover's sequence" {
   expect tab.texts(css(".order")) == ["1 → 4 → 2 → 5 → 3 → 6"]
 }
 
+const pump_star: List<Int> = [1, 4, 2, 5, 3, 6]
+const gearbox_star: List<Int> = [1, 5, 3, 7, 2, 6, 4, 8]
+const gradually: List<Int> = [8, 16, 24, 24, 24]
+
+fn findings_on(tab: BrowserTab) -> List<Text> { tab.texts(css(".findings :is(h3, h4, .detail)")) }
+
+test "too much torque isn't blamed for a leak at a bolt that had too little force" {
+  tab = open_tab("/#pump.rccccc.{written_passes(pump_star, gradually).replace("1x24", "1x30")}")
+  expect findings_on(tab) == [
+    "Why it leaks",
+    "Dirty threads",
+    "The wrench clicked as usual at bolt 1, but friction absorbed 9.0 kN of the clamping force.",
+    "Also not by the book",
+    "Too much torque",
+    "The wrench was set above 24 N·m at bolt 1.",
+  ]
+}
+
+test "a pinch across the cover isn't blamed for a leak" {
+  tab = open_tab("/#gearbox.ccccrccc.2x8-1x8-{written_passes(gearbox_star, gradually)}")
+  expect findings_on(tab) == [
+    "Why it leaks",
+    "Dirty threads",
+    "The wrench clicked as usual at bolt 5, but friction absorbed 7.2 kN of the clamping force.",
+    "Also not by the book",
+    "Pinched gasket",
+    "The cover tipped and squeezed the gasket thin at bolts 1 and 2. "
+      + "That took up to 0.3 kN from the seal for good.",
+  ]
+}
+
+test "a fault can be under both headings, each time with its own bolts" {
+  steps = written_passes(gearbox_star, gradually).replace("1x24", "1x23").replace("5x24", "5x16")
+  tab = open_tab("/#gearbox.cccccccc.{steps}")
+  expect findings_on(tab) == [
+    "Why it leaks",
+    "Too little torque",
+    "The wrench stopped short of 24 N·m in the last tightening of bolt 5.",
+    "Also not by the book",
+    "Too little torque",
+    "The wrench stopped short of 24 N·m in the last tightening of bolt 1.",
+  ]
+}
+
+test "too much torque is blamed where it crushed the gasket, and an empty heading is left out" {
+  tab = open_tab("/#gearbox.cccccccc.{written_passes(gearbox_star, gradually)}-1x32")
+  expect findings_on(tab) == [
+    "Why it leaks",
+    "Crushed gasket",
+    "Over 18.0 kN flattened the gasket at bolt 1. That took 8.0 kN from the seal for good.",
+    "Too much torque",
+    "The wrench was set above 24 N·m at bolt 1.",
+  ]
+}
+
 test "a sealed cover is praised only if nothing was wrong with it" {
   tab = open_tab("/#pump.cccccc.{written_passes([1, 4, 2, 5, 3, 6], [8, 16, 24, 24, 24])}")
   expect tab.is_visible("After 30 clicks, the water pump cover is sealed")
