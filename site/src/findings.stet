@@ -63,12 +63,39 @@ pub proof fn every_leak_has_a_cause(joint: Joint) {
   seal.a_sound_joint_always_passes(joint)
 }
 
-pub data Finding { key cause: Cause, detail: Text }
+// These are README.md's rules for what a leak is blamed on. They share nothing with the code.
+spec fn is_to_blame(cause: Cause, joint: Joint, i: Int) -> Bool {
+  before = (i - 1).floor_mod(joint.bolts.size)
+  after = (i + 1).floor_mod(joint.bolts.size)
+  is_at_a_leak = leaks_beyond(joint, before) or leaks_under(joint, i) or leaks_beyond(joint, i)
+  match cause {
+    :pinched | :crushed => is_at_a_leak
+    :high => is_at_a_leak and joint.damage[i].crushed > 0
+    else => is_at_a_leak or leaks_under(joint, before) or leaks_under(joint, after)
+  }
+}
+
+spec fn leaks_under(joint: Joint, i: Int) -> Bool { seal.spot_forces(joint)[2 * i] < 12_000 }
+
+spec fn leaks_beyond(joint: Joint, i: Int) -> Bool { seal.spot_forces(joint)[2 * i + 1] < 12_000 }
+
+pub data Finding { key cause: Cause, positions: List<Int>, detail: Text }
+
+spec fn lists(found: [Finding], cause: Cause, position: Int) -> Bool {
+  any finding in found { finding.cause == cause and finding.positions.has(position) }
+}
 
 pub fn findings(joint: Joint) -> List<Finding> {
   // It lists every cause that affects a bolt, and no other.
   claim every cause: Cause {
     result.any(finding => finding.cause == cause) == cause.is_present(joint)
+  }
+
+  // A leak is put down to just the faults that bear on a leaking spot.
+  claim seal.is_sealed(joint) or every cause: Cause {
+    every i in 0..joint.bolts.size {
+      lists(result, cause, i) == (cause.affects(joint, i) and is_to_blame(cause, joint, i))
+    }
   }
 
   claim seal.is_sealed(joint) or not result.is_empty()
@@ -81,7 +108,7 @@ pub fn findings(joint: Joint) -> List<Finding> {
 
     positions = affected(cause, joint)
     if positions.is_empty() { continue }
-    found.push(Finding { cause, detail: explain(cause, joint, positions) })
+    found.push(Finding { cause, positions, detail: explain(cause, joint, positions) })
   }
 
   prove if found.is_empty() { seal.is_sealed(joint) } by { every_leak_has_a_cause(joint) }
