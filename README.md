@@ -46,6 +46,14 @@ The crisscross isn't the only sequence that seals. Circles do too if they rise s
 
 On an unharmed gasket, the coach goes through the whole crisscross. On a harmed one, it calls for the leak test as soon as the cover would pass. Until then it coaches on if a *fresh crisscross* would seal the cover, and otherwise says to scrap it. A fresh crisscross has every bolt backed out and brushed, and then all five passes.
 
+A *leaking spot* is one under 12 kN. The debrief of a leak lists a fault at a bolt under "Why it leaks" only in these cases:
+
+- "Pinched gasket" or "Crushed gasket": a leaking spot is under that bolt, or halfway to a bolt next to it.
+- "Too much torque": that same bolt is listed there for "Crushed gasket".
+- Any other fault: that bolt's force is part of a leaking spot's. That's three bolts for a spot under a bolt, and two for a spot between.
+
+The rest go under "Also not by the book", which is left out when it's empty. A fault may be under both, each time with its own bolts and figures. A sealed cover's faults are all in one list.
+
 ## The rules that it keeps
 
 These are proved, for calls that return. No proof covers a handler or a view, or says that a call can't panic.
@@ -63,14 +71,14 @@ These are proved, for calls that return. No proof covers a handler or a view, or
 - **A written record reads back as the same job,** and it's refused if it's cut short anywhere or has one byte changed. That's of the records that this version writes. For older ones, see "What's kept".
 - **The coach does no harm.** No step that it asks for adds damage, and it calls for the leak test only on a cover that will pass. That holds because it tries the rest of the crisscross on a copy each time, and has a bolt backed out if that ends badly.
 - **The coach scraps no good cover.** It says to scrap a cover exactly when the gasket is harmed, and the cover neither passes now nor would after a fresh crisscross. It says "harmed, but it holds" of just the harmed covers that pass. Working out the fresh crisscross is only tested.
-- The debrief's list of causes has just those that its own checks find at some bolt, and it's never empty for a leak.
+- **A leak is blamed on the faults that are near it.** Each fault that the debrief's checks find at a bolt goes under exactly one heading, by the rules above, and nothing else is listed. "Why it leaks" is never empty for a leak, and for each leaking spot it has a fault at one of that spot's own bolts.
 
 These are only tested:
 
 - That the crisscross seals every part whose gasket is unharmed, so that none of those needs scrapping, and which circles seal.
 - That obeying the coach always gets to the end, and so seals any cover that it doesn't scrap at once.
 - That a record is refused if it's damaged in other ways, such as a character that's lost or added, or two steps that are swapped. Its checksum catches accidents, and not a forgery.
-- That the debrief's checks find the right faults, and all of its wording. Nothing says that each fault that it lists played a part in the leak.
+- That the debrief's checks find the right faults, and all of its wording and figures. A fault is blamed for being near a leak, and nothing says that the cover would have sealed without it.
 - All that the page draws, does and stores, including that each press adds its one step to the record, and that it asks or warns before a fresh part or a reload loses any work. The page tests read back its figures and drawings, and follow whole jobs from the bench to a shared link, beside a separate version of the rules above.
 
 Nothing checks how the click sounds, or how the animations move.

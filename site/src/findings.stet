@@ -52,15 +52,31 @@ pub fn Cause.affects(self, joint: Joint, position: Int) -> Bool {
   }
 }
 
-// The debrief is never left with nothing to say about a leak.
-pub proof fn every_leak_has_a_cause(joint: Joint) {
-  require every cause: Cause {
-    every i in 0..joint.bolts.size { not cause.affects(joint, i) }
+// All the faults of a sealed cover are among the rest.
+pub type Heading = why_it_leaks | the_rest
+
+// A bolt's damage takes force from the three spots nearest to it, and its own force reaches five.
+fn Cause.heading(self, joint: Joint, position: Int) -> Heading {
+  require 0 <= position < joint.bolts.size
+  claim (result == :why_it_leaks) == is_to_blame(self, joint, position)
+
+  is_blamed = match self {
+    :pinched | :crushed => leaks_within(joint, position, 1)
+    :high => Cause.crushed.affects(joint, position) and leaks_within(joint, position, 1)
+    :missed | :dirty | :low | :relaxed => leaks_within(joint, position, 2)
   }
 
-  claim seal.is_sealed(joint)
+  if is_blamed { :why_it_leaks } else { :the_rest }
+}
 
-  seal.a_sound_joint_always_passes(joint)
+// Whether the gasket leaks under a bolt, or up to `reach` spots to either side of there.
+fn leaks_within(joint: Joint, position: Int, reach: Int) -> Bool {
+  forces = seal.spot_forces(joint)
+  for spot in 2 * position - reach..=2 * position + reach {
+    if forces[spot.floor_mod(forces.size)] < seal.sealing_force { return true }
+  }
+
+  false
 }
 
 // These are README.md's rules for what a leak is blamed on. They share nothing with the code.
@@ -85,50 +101,106 @@ spec fn lists(found: [Finding], cause: Cause, position: Int) -> Bool {
   any finding in found { finding.cause == cause and finding.positions.has(position) }
 }
 
-pub fn findings(joint: Joint) -> List<Finding> {
-  // It lists every cause that affects a bolt, and no other.
+pub fn findings(joint: Joint, heading: Heading) -> List<Finding> {
+  // A leak is put down to just the faults that bear on a leaking spot, and the rest are kept apart.
   claim every cause: Cause {
-    result.any(finding => finding.cause == cause) == cause.is_present(joint)
+    every i in 0..joint.bolts.size { lists(result, cause, i) == belongs(cause, joint, i, heading) }
   }
 
-  // A leak is put down to just the faults that bear on a leaking spot.
-  claim seal.is_sealed(joint) or every cause: Cause {
-    every i in 0..joint.bolts.size {
-      lists(result, cause, i) == (cause.affects(joint, i) and is_to_blame(cause, joint, i))
-    }
+  // Nothing is listed but for a fault at some bolt.
+  claim every finding in result {
+    any i in 0..joint.bolts.size { finding.positions.has(i) }
   }
-
-  claim seal.is_sealed(joint) or not result.is_empty()
 
   var found = List<Finding>()
   for at, cause in Cause.all {
     invariant every other: Cause {
-      found.any(finding => finding.cause == other) == (Int(other) < at and other.is_present(joint))
+      every i in 0..joint.bolts.size {
+        lists(found, other, i) == (Int(other) < at and belongs(other, joint, i, heading))
+      }
     }
 
-    positions = affected(cause, joint)
+    positions = affected(cause, joint, heading)
     if positions.is_empty() { continue }
     found.push(Finding { cause, positions, detail: explain(cause, joint, positions) })
   }
 
-  prove if found.is_empty() { seal.is_sealed(joint) } by { every_leak_has_a_cause(joint) }
   found
 }
 
-spec fn Cause.is_present(self, joint: Joint) -> Bool {
-  any i in 0..joint.bolts.size { @affects(joint, i) }
+spec fn belongs(cause: Cause, joint: Joint, i: Int, heading: Heading) -> Bool {
+  cause.affects(joint, i) and is_to_blame(cause, joint, i) == (heading == :why_it_leaks)
 }
 
-fn affected(cause: Cause, joint: Joint) -> List<Int> {
-  claim result.is_empty() != cause.is_present(joint)
-  claim every i in 0..joint.bolts.size { result.has(i) == cause.affects(joint, i) }
+fn affected(cause: Cause, joint: Joint, heading: Heading) -> List<Int> {
+  claim every i in result { 0 <= i < joint.bolts.size }
+  claim every i in 0..joint.bolts.size { result.has(i) == belongs(cause, joint, i, heading) }
 
   var positions = List<Int>()
   for i in 0..joint.bolts.size {
-    if cause.affects(joint, i) { positions.push(i) }
+    if cause.affects(joint, i) and cause.heading(joint, i) == heading { positions.push(i) }
   }
 
   positions
+}
+
+// The debrief is never left with nothing to say about a leak, and explains none that isn't there.
+pub proof fn every_leak_has_a_cause(joint: Joint) {
+  spec reasons = findings(joint, :why_it_leaks)
+  claim reasons.is_empty() == seal.is_sealed(joint)
+
+  prove every spot, force in seal.spot_forces(joint) {
+    force >= 12_000 or not reasons.is_empty()
+  } by {
+    every_leaking_spot_has_a_cause(joint, spot / 2)
+  }
+}
+
+// Nor does one leak's cause hide another's. Each has a fault listed at one of its own bolts.
+pub proof fn every_leaking_spot_has_a_cause(joint: Joint, i: Int) {
+  require 0 <= i < joint.bolts.size
+
+  spec reasons = findings(joint, :why_it_leaks)
+  spec before = (i - 1).floor_mod(joint.bolts.size)
+  spec after = (i + 1).floor_mod(joint.bolts.size)
+  claim if leaks_under(joint, i) {
+    names(reasons, before) or names(reasons, i) or names(reasons, after)
+  }
+
+  claim if leaks_beyond(joint, i) { names(reasons, i) or names(reasons, after) }
+
+  seal.each_spot_follows_the_rule(joint, i)
+  an_unblamed_bolt_is_sound(joint, before)
+  an_unblamed_bolt_is_sound(joint, i)
+  an_unblamed_bolt_is_sound(joint, after)
+}
+
+spec fn names(found: [Finding], position: Int) -> Bool {
+  any cause: Cause { lists(found, cause, position) }
+}
+
+proof fn an_unblamed_bolt_is_sound(joint: Joint, i: Int) {
+  require 0 <= i < joint.bolts.size
+
+  spec reasons = findings(joint, :why_it_leaks)
+  claim names(reasons, i) or not is_to_blame(:low, joint, i) or joint.bolts[i].force >= 13_000
+  claim names(reasons, i) or not is_to_blame(:pinched, joint, i) or joint.damage[i].loss() == 0
+
+  prove lists(reasons, :missed, i) == belongs(:missed, joint, i, :why_it_leaks)
+  prove lists(reasons, :pinched, i) == belongs(:pinched, joint, i, :why_it_leaks)
+  prove lists(reasons, :crushed, i) == belongs(:crushed, joint, i, :why_it_leaks)
+  prove lists(reasons, :dirty, i) == belongs(:dirty, joint, i, :why_it_leaks)
+  prove lists(reasons, :low, i) == belongs(:low, joint, i, :why_it_leaks)
+  prove lists(reasons, :relaxed, i) == belongs(:relaxed, joint, i, :why_it_leaks)
+}
+
+// No fault is dropped, and none is said twice.
+pub proof fn each_fault_is_under_one_heading(joint: Joint, cause: Cause, i: Int) {
+  require 0 <= i < joint.bolts.size
+
+  spec is_blamed = lists(findings(joint, :why_it_leaks), cause, i)
+  spec is_noted = lists(findings(joint, :the_rest), cause, i)
+  claim (is_blamed or is_noted) == cause.affects(joint, i) and not (is_blamed and is_noted)
 }
 
 fn explain(cause: Cause, joint: Joint, positions: [Int]) -> Text {

@@ -1,11 +1,15 @@
 import ./crisscross
 import ./helpers { any_job, clean_part, inspect, joint_after, part_with, passes, pull }
 import ./joint { Step }
-import ./parts { Cover }
+import ./parts { Cover, Part }
 
 const star: List<Int> = [1, 4, 2, 5, 3, 6]
 
-fn details(joint: Joint) -> List<Text> { findings(joint).map(finding => finding.detail) }
+fn all_findings(joint: Joint) -> List<Finding> {
+  findings(joint, :why_it_leaks) + findings(joint, :the_rest)
+}
+
+fn details(joint: Joint) -> List<Text> { all_findings(joint).map(finding => finding.detail) }
 
 test "the ledger splits a shortfall between the thread and the neighbors" {
   joint = joint_after(part_with(:pump, 1, :rusty), [pull(1, 24), pull(2, 24)])
@@ -15,7 +19,7 @@ test "the ledger splits a shortfall between the thread and the neighbors" {
 
 test "there's nothing to say against the crisscross" {
   part = part_with(each(Cover.pump, Cover.gearbox, Cover.axle), 2, :rusty)
-  expect findings(crisscross.assemble(part).joint).is_empty()
+  expect all_findings(crisscross.assemble(part).joint).is_empty()
 }
 
 test "a dirty thread is blamed, and nothing else" {
@@ -52,13 +56,14 @@ test "a crushed gasket is blamed on the bolt that crushed it" {
 
 test "a cover that seals above the specified torque still gets a finding" {
   joint = joint_after(clean_part(:pump), passes(star, [8, 16, 24, 25, 25]))
-  expect seal.is_sealed(joint) and findings(joint).map(finding => finding.cause) == [Cause.high]
+  expect seal.is_sealed(joint)
+  expect findings(joint, :the_rest).map(finding => finding.cause) == [Cause.high]
 }
 
 test "a leak always gets a finding" (cover: Cover, threads: List<Thread>, steps: List<Step>) {
   finished = crisscross.assemble(any_job(cover, threads, []).part)
   joint = any_job(cover, threads, finished.steps + steps).joint
-  expect seal.is_sealed(joint) or not findings(joint).is_empty()
+  expect seal.is_sealed(joint) or not findings(joint, :why_it_leaks).is_empty()
 }
 
 test "a bolt that had full torque before it was backed out isn't said never to have had it" {
@@ -90,10 +95,22 @@ test "what the debrief says of the wrench is borne out by the record" (
     (Cause.high, "The wrench was set above 24 N·m at", 25, 40),
   )
   blamed = bolts.filter(bolt => lowest <= highest[bolt] <= most)
-  said = findings(job.joint).first_where(finding => finding.cause == cause)?.detail
-  if blamed.is_empty() {
-    expect said is none
-  } else {
-    expect said == "{opening} {name_bolts(blamed)}."
+  said = all_findings(job.joint).filter(finding => finding.cause == cause)
+  expect said.flat_map(finding => finding.positions).sorted() == blamed
+  for finding in said {
+    expect finding.detail == "{opening} {name_bolts(finding.positions)}."
   }
+}
+
+test "a fault that's under both headings has its own figure under each" {
+  part = Part { cover: :pump, threads: [:rusty, :clean, :clean, :gritty, :clean, :clean] }
+  steps = passes(star, [8, 16, 24, 24, 24]) + [pull(4, 33)] + passes(star, [24])
+  joint = joint_after(part, steps)
+  expect findings(joint, :why_it_leaks).map(finding => finding.detail) == [
+    "The wrench clicked as usual at bolt 1, but friction absorbed 7.2 kN of the clamping force.",
+  ]
+  expect findings(joint, :the_rest).map(finding => finding.detail) == [
+    "The wrench clicked as usual at bolt 4, but friction absorbed 7.4 kN of the clamping force.",
+    "The wrench was set above 24 N·m at bolt 4.",
+  ]
 }

@@ -24,6 +24,7 @@ h3 { font-size: 1.15rem }
     background: var(--night);
   }
 
+  ul + h3 { margin-top: 0.4rem }
   h4 { font-size: 1rem; color: var(--bad) }
 }
 

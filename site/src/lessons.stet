@@ -2,36 +2,41 @@
 import router
 import ./bench
 import ./crisscross
-import ./findings
+import ./findings { Finding }
 import ./joint { Joint }
 import ./parts { Cover }
 import ./seal
 
 pub view Findings(joint: Joint) {
-  live found = findings.findings(joint)
+  live rest = findings.findings(joint, :the_rest)
 
   <section class="findings">
     if not seal.is_sealed(joint) {
-      <h3>"Why it leaks"</h3>
-    } else if @found.is_empty() {
+      <FindingList title="Why it leaks" found={findings.findings(joint, :why_it_leaks)}/>
+      if not @rest.is_empty() { <FindingList title="Also not by the book" found={@rest}/> }
+    } else if @rest.is_empty() {
       <h3>"Why it's sealed"</h3>
       <p>
         "The threads were clean, the cover came down level, and the bolts kept their force. "
         "That's what a click is supposed to mean."
       </p>
     } else {
-      <h3>"It held, but with less to spare than it should have"</h3>
+      <FindingList title="It held, but with less to spare than it should have" found={@rest}/>
     }
-    <ul>
-      for finding in @found {
-        <li>
-          <h4>{finding.cause.title}</h4>
-          <p class="detail">{finding.detail}</p>
-          <p class="good">{finding.cause.remedy}</p>
-        </li>
-      }
-    </ul>
   </section>
+}
+
+view FindingList(title: Str, found: List<Finding>) {
+  <h3>{title}</h3>
+  <ul>
+    for finding in found {
+      <li>
+        <h4>{finding.cause.title}</h4>
+        <p class="detail">{finding.detail}</p>
+        <p class="good">{finding.cause.remedy}</p>
+      </li>
+    }
+  </ul>
 }
 
 pub view Recipe(cover: Cover) {
