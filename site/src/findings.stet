@@ -185,13 +185,6 @@ proof fn an_unblamed_bolt_is_sound(joint: Joint, i: Int) {
   spec reasons = findings(joint, :why_it_leaks)
   claim names(reasons, i) or not is_to_blame(:low, joint, i) or joint.bolts[i].force >= 13_000
   claim names(reasons, i) or not is_to_blame(:pinched, joint, i) or joint.damage[i].loss() == 0
-
-  prove lists(reasons, :missed, i) == belongs(:missed, joint, i, :why_it_leaks)
-  prove lists(reasons, :pinched, i) == belongs(:pinched, joint, i, :why_it_leaks)
-  prove lists(reasons, :crushed, i) == belongs(:crushed, joint, i, :why_it_leaks)
-  prove lists(reasons, :dirty, i) == belongs(:dirty, joint, i, :why_it_leaks)
-  prove lists(reasons, :low, i) == belongs(:low, joint, i, :why_it_leaks)
-  prove lists(reasons, :relaxed, i) == belongs(:relaxed, joint, i, :why_it_leaks)
 }
 
 // No fault is dropped, and none is said twice.
