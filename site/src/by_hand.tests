@@ -74,3 +74,19 @@ pub fn Sheet.spots(self) -> List<Int> {
 }
 
 pub fn Sheet.seals(self) -> Bool { @spots().all(force => force >= 12_000) }
+
+pub fn Sheet.weakest_place(self) -> Text {
+  var places = List<Text>()
+  for number in 1..=@forces.size {
+    places.push("under bolt {number}")
+    places.push("between bolts {number} and {number % @forces.size + 1}")
+  }
+
+  spots = @spots()
+  var weakest = 0
+  for spot, force in spots {
+    if force < spots[weakest] { weakest = spot }
+  }
+
+  places[weakest]
+}

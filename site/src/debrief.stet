@@ -6,6 +6,7 @@ import widgets/toasts
 import ./assembly { Assembly }
 import ./comparison { Comparison }
 import ./lessons { Findings, Recipe }
+import ./parts { Cover }
 import ./seal
 import ./units { kilonewtons }
 
@@ -22,7 +23,8 @@ pub view Debrief(job: Assembly, is_known_whole: Bool) {
         <h2 tabindex="-1" autofocus>{headline(job)}</h2>
         <p>
           "The gasket needs {kilonewtons(seal.sealing_force)} kN all the way round. "
-          "Its weakest spot had {kilonewtons(seal.weakest_force(job.joint))} kN. "
+          "Its weakest spot had {kilonewtons(seal.weakest_force(job.joint))} kN, "
+          "{name_spot(job.part.cover, seal.weakest_spot(job.joint))}. "
           "Beside your replay is the same part, brushed and tightened by the book."
         </p>
       </hgroup>
@@ -49,6 +51,12 @@ fn headline(job: Assembly) -> Text {
   } else {
     "After {clicks}, {cover} leaks"
   }
+}
+
+fn name_spot(cover: Cover, spot: Int) -> Text {
+  position = spot / 2
+  if spot % 2 == 0 { return "under bolt {position + 1}" }
+  "between bolts {position + 1} and {cover.next(position) + 1}"
 }
 
 fn copy_link() {

@@ -188,12 +188,38 @@ test "too much torque is blamed where it crushed the gasket, and an empty headin
   ]
 }
 
+test "the opening says where the weakest spot is, and takes the first of a tie" {
+  pump = written_passes(pump_star, gradually)
+  gearbox = written_passes(gearbox_star, gradually)
+  (record, verdict, weakest) = each(
+    (
+      "pump.cccccc.{written_passes([1, 2, 3, 4, 5, 6], gradually)}",
+      "is sealed",
+      "13.5 kN, between bolts 1 and 2",
+    ),
+    ("pump.rccccc.{pump.replace("1x24", "1x30")}", "leaks", "11.2 kN, under bolt 1"),
+    ("gearbox.ccccrccc.2x8-1x8-{gearbox}", "leaks", "9.7 kN, under bolt 5"),
+    (
+      "gearbox.cccccccc.{gearbox.replace("1x24", "1x23").replace("5x24", "5x16")}",
+      "leaks",
+      "11.2 kN, under bolt 5",
+    ),
+    ("gearbox.cccccccc.{gearbox}-1x32", "leaks", "9.8 kN, under bolt 1"),
+    ("gearbox.cccccccc.{gearbox}-i8-i1", "leaks", "0.0 kN, between bolts 8 and 1"),
+    ("axle.cccccccccccc.", "leaks", "0.0 kN, under bolt 1"),
+    ("gearbox.cccccccc.1x8", "leaks", "0.0 kN, between bolts 2 and 3"),
+  )
+  tab = open_tab("/#{record}")
+  expect tab.has_text(css(".debrief h2"), "cover {verdict}")
+  expect tab.has_text(css(".debrief hgroup p"), "Its weakest spot had {weakest}. Beside")
+}
+
 test "a sealed cover is praised only if nothing was wrong with it" {
   tab = open_tab("/#pump.cccccc.{written_passes([1, 4, 2, 5, 3, 6], [8, 16, 24, 24, 24])}")
   expect tab.is_visible("After 30 clicks, the water pump cover is sealed")
   expect tab.has_text(
     css(".debrief"),
-    "needs 12.0 kN all the way round. Its weakest spot had 14.0 kN.",
+    "needs 12.0 kN all the way round. Its weakest spot had 14.0 kN, between bolts 1 and 2.",
   )
   expect tab.texts(css(".findings h3")) == ["Why it's sealed"]
   tab.visit("/#pump.cccccc.{written_passes([1, 2, 3, 4, 5, 6], [8, 16, 24, 24, 24])}")

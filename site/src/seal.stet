@@ -54,6 +54,14 @@ pub fn weakest_force(joint: Joint) -> Int {
   spot_forces(joint).min() else panic("every cover has bolts")
 }
 
+// On a tie it's the first, going round from the spot under bolt 1.
+pub fn weakest_spot(joint: Joint) -> Int {
+  claim 0 <= result < 2 * joint.bolts.size and spot_forces(joint)[result] == weakest_force(joint)
+  claim every spot in 0..result { spot_forces(joint)[spot] > weakest_force(joint) }
+
+  spot_forces(joint).find(weakest_force(joint)) else panic("the weakest force is some spot's")
+}
+
 // The pressure that a spot holds before it starts to bubble, up to that of the test.
 pub fn pressure_held(force: Int) -> Int {
   // The tank shows bubbles at just the spots that fail the test.
