@@ -1,5 +1,6 @@
 // Two replays that play side by side: the learner's, and the crisscross on the same part.
 import icons { Icon }
+import viewport
 import ./assembly { Assembly }
 import ./crisscross
 import ./force_bars { ForceBars }
@@ -15,6 +16,9 @@ table Speed | label: Str | frame_time: Duration {
   normal    | "Normal"   | 700ms
   fast      | "Fast"     | 200ms
 }
+
+// The replays stay side by side on a phone, which leaves each drawing about 165 pixels.
+live is_narrow = viewport.width < 544
 
 pub view Comparison(job: Assembly) {
   live yours = playback.frames(job)
@@ -93,7 +97,7 @@ pub view Comparison(job: Assembly) {
     />
   </div>
   <footer>
-    <x_ray.Legend/>
+    <x_ray.Legend is_small={@is_narrow}/>
     <label>
       "The amber line follows"
       <select value={edit @followed}>
@@ -126,7 +130,7 @@ view Side(title: Str, frames: List<Frame>, frame: Int, followed: Int, scale: Sca
       }
     </header>
     <svg viewBox={ring.view_box} aria-hidden="true">
-      <XRay joint={@now.joint} before={if frame > @index { @now.joint } else { @now.before }}/>
+      <XRay joint={@now.joint} before={if frame > @index { @now.joint } else { @now.before }} is_small={@is_narrow}/>
       <Trail
         now={@now}
         positions={playback.recent_pulls(frames[..=@index], @now.joint.bolts.size)}

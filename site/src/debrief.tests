@@ -1,4 +1,4 @@
-import test_tabs { BrowserTab, css, open_tab, wait }
+import test_tabs { BoundingBox, BrowserTab, css, open_tab, wait }
 import ./page_helpers { open_bench, pull_bolts, written_passes }
 
 with test_tabs
@@ -248,4 +248,42 @@ test "a thread that's been brushed isn't drawn dirty, at either end of a replay"
   expect tab.count(css(".yours .dial.dirty")) == 2 and tab.count(css(".model .dial.dirty")) == 0
   tab.type("Step", "30")
   expect tab.count(css(".yours .dial.dirty")) == 1
+}
+
+// The box around a line of text is a whole number of pixels high, and up to a fifth over its size.
+fn is_legible(box: BoundingBox) -> Bool { box.height.round() >= 12.0 }
+
+// Bolts 4 and 10 are at the ring's sides, where a long figure has the least room.
+fn open_axle_on_a_phone() -> BrowserTab {
+  tab = open_tab("/#axle.cccccccccccc.1x24-10x40-4x40-3x24")
+  tab.resize(390, 844)
+  tab
+}
+
+test "on a phone, both rings are in view with their bolt numbers, and their text can be read" {
+  tab = open_axle_on_a_phone()
+  for step in 1..=4 {
+    tab.type("Step", "{step}")
+    for side in [".yours", ".model"] {
+      expect tab.texts(css("{side} .position")) == List.filled_by(12, i => "{i + 1}")
+      expect tab.count(css("{side} .change")) > 0
+      figures = tab.bounding_boxes(css("{side} > svg[aria-hidden] text"))
+      expect figures.all(is_legible)
+      expect figures.all(figure => figures.count(other => other.overlaps(figure)) == 1)
+    }
+  }
+
+  expect tab.bounding_box(css(".yours")).y == tab.bounding_box(css(".model")).y
+  expect not tab.overflows_horizontally(css("html"))
+}
+
+test "the dials' figures go only from the debrief, and only while the window is narrow" {
+  tab = open_axle_on_a_phone()
+  expect tab.count(css(".force")) == 0 and tab.texts(css(".figure")).size == 24
+  tab.resize(1280, 800)
+  expect tab.texts(css(".force")).size == 24
+  tab.resize(390, 844)
+  tab.click("Back to the bench")
+  tab.click("X-ray")
+  expect tab.texts(css(".force")).size == 8
 }

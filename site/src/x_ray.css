@@ -12,6 +12,7 @@
 
 .scar { stroke: #fff; stroke-width: 4; stroke-linecap: round; filter: drop-shadow(0 0 2px #000) }
 .position { fill: #9db9d8; font-size: 22px; font-weight: 700 }
+.position.in-dial { fill: #fff; font-size: 42px }
 .dial { fill: #0e141b; stroke: #1b3450; stroke-width: 8 }
 .dial.dirty { fill: var(--dirt) }
 
@@ -34,6 +35,7 @@
   font-weight: 800;
 
   &.loss { fill: var(--bad) }
+  &.enlarged { font-size: 39px; letter-spacing: -0.04em }
 }
 
 .legend {
