@@ -56,7 +56,7 @@ A *leaking spot* is one under 12 kN. The debrief of a leak lists a fault at a bo
 
 The rest go under "Also not by the book", which is left out when it's empty. A fault may be under both, each time with its own bolts and figures. A sealed cover's faults are all in one list.
 
-On a phone 390 pixels wide, the two replays stay side by side, and the text in their drawings is at least 10 pixels in size. The dials there have the bolts' numbers, and leave the forces to the bars.
+On a phone 390 pixels wide, the two replays stay side by side, the charts show their scale, and the text in the drawings is at least 10 pixels in size. The dials there have the bolts' numbers, and leave the forces to the bars.
 
 ## The rules that it keeps
 

@@ -23,7 +23,7 @@ live is_narrow = viewport.width < 544
 pub view Comparison(job: Assembly) {
   live yours = playback.frames(job)
   live model = playback.frames(crisscross.assemble(job.part))
-  live scale = history_chart.scale_for(@yours, @model)
+  live scale = history_chart.scale_for(@yours, @model, if @is_narrow { :narrow } else { :wide })
   live last = @scale.steps
   var frame = 0
   var followed = weakest_bolt(job)

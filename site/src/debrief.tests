@@ -277,6 +277,18 @@ test "on a phone, both rings are in view with their bolt numbers, and their text
   expect not tab.overflows_horizontally(css("html"))
 }
 
+test "on a phone, both charts are tall enough to follow, and show their scale" {
+  tab = open_axle_on_a_phone()
+  tab.type("Step", "2")
+  expect tab.texts(css(".sides svg[role=img] text")) == ["0 kN", "15 kN", "0 kN", "15 kN"]
+  expect tab.bounding_boxes(css(".sides svg[role=img] text")).all(is_legible)
+  expect tab.bounding_boxes(css(".sides svg[role=img]")).all(chart => chart.height >= 80.0)
+
+  // The scale goes up to 25 kN, so a kilonewton is 2.96 up from 82. Bolt 1 gets 15 kN.
+  tab.type("The amber line follows", "bolt 1")
+  expect tab.attribute(css(".yours .followed"), "d") == "M 44.0 82.0 L 46.2 37.6 L 48.4 37.6"
+}
+
 test "the dials' figures go only from the debrief, and only while the window is narrow" {
   tab = open_axle_on_a_phone()
   expect tab.count(css(".force")) == 0 and tab.texts(css(".figure")).size == 24

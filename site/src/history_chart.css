@@ -6,9 +6,7 @@ circle { fill: var(--amber) }
 .other { stroke: #8fc4ff4d; stroke-width: 1.2 }
 .followed { stroke: var(--amber); stroke-width: 2.5 }
 
-@media (width < 34rem) {
-  text { display: none }
-  path, line { vector-effect: non-scaling-stroke }
+.narrow {
   .other { stroke-width: 0.6 }
-  .followed { stroke-width: 1.5 }
+  .followed { stroke-width: 1.8 }
 }
