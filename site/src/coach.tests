@@ -194,6 +194,28 @@ test "the coach sends a pump that was tightened in circles to the test, which it
   expect tab.is_visible("It's sealed")
 }
 
+test "the bench's own controls are enough to follow the coach from a pinch to a pass"
+    with test_tabs {
+  tab = open_bench("pump.cccccc.1x18")
+  tab.click("Coach")
+  expect advice_on(tab) == "Inspect every thread first. You haven't seen bolt 1."
+  tab.click("Inspect the threads")
+  tab.click("Back it out")
+  for _ in 0..5 { tab.click("Next bolt") }
+  tab.click("Done")
+  for setting in [8, 16, 24, 24, 24] {
+    tab.click("{setting} N·m")
+    for _ in 0..6 {
+      if advice_on(tab) != harmed_but_holds { tab.click(css(".bolt.next")) }
+    }
+  }
+
+  expect advice_on(tab) == harmed_but_holds
+  tab.click("Run the leak test")
+  wait(3s)
+  expect tab.is_visible("It's sealed")
+}
+
 test "the magnifier opens on the bolt that the coach wants backed out" with test_tabs {
   tab = open_bench("gearbox.cccccccc.i1-i2-i3-i4-i5-i6-i7-i8-2x8")
   tab.click("Coach")
