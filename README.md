@@ -44,7 +44,7 @@ The crisscross isn't the only sequence that seals. Circles do too if they rise s
 
 ## The coach and the debrief
 
-On an unharmed gasket, the coach goes through the whole crisscross. On a harmed one, it calls for the leak test as soon as the cover would pass. Until then it coaches on if a *fresh crisscross* would seal the cover, and otherwise says to scrap it. A fresh crisscross has every bolt backed out and brushed, and then all five passes.
+On an unharmed gasket, the coach goes through the whole crisscross. On a harmed one, it calls for the leak test as soon as the cover would pass. Until then it coaches on if a *fresh crisscross* would seal the cover, and otherwise says to scrap it. A fresh crisscross has every bolt backed out and brushed, and then all five passes. A cover that it would scrap can sometimes still be sealed above the work order's torque.
 
 Every debrief opens by saying where the weakest spot is. On a tie that's the first, going round by rising numbers from the spot under bolt 1.
 
@@ -74,7 +74,7 @@ These are proved, for calls that return. No proof covers a handler or a view, or
   - A pull at 28 N·m or less never crushes the gasket. One that leaves every bolt as tight as the one across from it never pinches it.
 - **A written record reads back as the same job,** and it's refused if it's cut short anywhere or has one byte changed. That's of the records that this version writes. For older ones, see "What's kept".
 - **The coach does no harm.** No step that it asks for adds damage, and it calls for the leak test only on a cover that will pass. That holds because it tries the rest of the crisscross on a copy each time, and has a bolt backed out if that ends badly.
-- **The coach scraps no good cover.** It says to scrap a cover exactly when the gasket is harmed, and the cover neither passes now nor would after a fresh crisscross. It says "harmed, but it holds" of just the harmed covers that pass. Working out the fresh crisscross is only tested.
+- **The coach doesn't scrap a cover that passes, or that the crisscross would save.** It says to scrap a cover exactly when the gasket is harmed, and the cover neither passes now nor would after a fresh crisscross. It says "harmed, but it holds" of just the harmed covers that pass. Working out the fresh crisscross is only tested.
 - The weakest spot has the least force, and is the first that does. Putting its place into words is only tested.
 - **A leak is blamed on the faults that are near it.** Each fault that the debrief's checks find at a bolt goes under exactly one heading, by the rules above, and nothing else is listed. "Why it leaks" is never empty for a leak, and for each leaking spot it has a fault at one of that spot's own bolts.
 

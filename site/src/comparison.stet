@@ -130,7 +130,11 @@ view Side(title: Str, frames: List<Frame>, frame: Int, followed: Int, scale: Sca
       }
     </header>
     <svg viewBox={ring.view_box} aria-hidden="true">
-      <XRay joint={@now.joint} before={if frame > @index { @now.joint } else { @now.before }} is_small={@is_narrow}/>
+      <XRay
+        joint={@now.joint}
+        before={if frame > @index { @now.joint } else { @now.before }}
+        is_small={@is_narrow}
+      />
       <Trail
         now={@now}
         positions={playback.recent_pulls(frames[..=@index], @now.joint.bolts.size)}

@@ -79,7 +79,8 @@ fn leaks_within(joint: Joint, position: Int, reach: Int) -> Bool {
   false
 }
 
-// These are README.md's rules for what a leak is blamed on. They share nothing with the code.
+// These are README.md's rules for what a leak is blamed on. They share only the spots' forces with
+// the code, and seal.stet has the claims about those.
 spec fn is_to_blame(cause: Cause, joint: Joint, i: Int) -> Bool {
   before = (i - 1).floor_mod(joint.bolts.size)
   after = (i + 1).floor_mod(joint.bolts.size)
@@ -179,6 +180,7 @@ spec fn names(found: [Finding], position: Int) -> Bool {
   any cause: Cause { lists(found, cause, position) }
 }
 
+// A bolt that's near enough to a leak to be blamed, and isn't, is tight and its gasket is whole.
 proof fn an_unblamed_bolt_is_sound(joint: Joint, i: Int) {
   require 0 <= i < joint.bolts.size
 

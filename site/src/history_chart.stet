@@ -26,13 +26,20 @@ pub fn scale_for(yours: [Frame], model: [Frame], shape: Shape) -> Scale {
 
 fn Scale.x(self, step: Int) -> F64 { left + (@shape.right - left) * F64(step) / F64(@steps) }
 
-fn Scale.y(self, force: Int) -> F64 { @shape.floor - (@shape.floor - ceiling) * F64(force) / F64(@force) }
+fn Scale.y(self, force: Int) -> F64 {
+  @shape.floor - (@shape.floor - ceiling) * F64(force) / F64(@force)
+}
 
 // It's drawn as far as the frame at `index`.
 pub view HistoryChart(frames: List<Frame>, index: Int, followed: Int, scale: Scale) {
   live joint = frames[index].joint
 
-  <svg class.narrow={scale.shape == :narrow} viewBox={scale.shape.view_box} role="img" aria-label="The force in bolt {followed + 1}, step by step">
+  <svg
+    class.narrow={scale.shape == :narrow}
+    viewBox={scale.shape.view_box}
+    role="img"
+    aria-label="The force in bolt {followed + 1}, step by step"
+  >
     for force in [0, parts.specified_force] {
       <line class="rule" x1={left} x2={scale.shape.right} y1={scale.y(force)} y2={scale.y(force)}/>
       <text x="18" y={scale.y(force)}>"{force / 1000} kN"</text>

@@ -121,7 +121,10 @@ test "the bench, the leak test and a shared debrief all agree with README.md's r
   expect other.texts(css(".yours .figure")) == figures(sheet.forces)
   expect other.texts(css(".badge")) == [if leaks == 0 { "Sealed" } else { "Leaks" }, "Sealed"]
   weakest = figures(sheet.spots().sorted())[0]
-  expect other.has_text(css(".debrief"), "Its weakest spot had {weakest} kN, {sheet.weakest_place()}.")
+  expect other.has_text(
+    css(".debrief"),
+    "Its weakest spot had {weakest} kN, {sheet.weakest_place()}.",
+  )
 }
 
 test "a job of a thousand pulls is kept whole, through a reload and in its link" {

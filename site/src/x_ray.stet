@@ -75,7 +75,9 @@ view Change(at: ring.Point, by: Int, is_enlarged: Bool) {
 
 pub view Legend(is_small: Bool = false) {
   <ul class="legend">
-    <li>if is_small { "Dials show bolt numbers, and other figures are kN" } else { "Dials show kN" }</li>
+    <li>
+      if is_small { "Dials show bolt numbers, and other figures are kN" } else { "Dials show kN" }
+    </li>
     <li class="holds">"gasket seals"</li>
     <li class="open">"too light"</li>
     <li class="scarred">"damaged"</li>
