@@ -4,6 +4,8 @@ A page that shows assemblers why a bolted cover can leak although every wrench c
 
 Choose a cover, inspect its threads, set the wrench, and press the bolts in any order and as many passes as you like. Then run the leak test. The debrief replays the hidden force in every bolt beside a gradual crisscross on the same part, and says what went wrong. **X-ray** shows the forces as you work, and **Coach** talks you through the crisscross, from wherever you've got to. A debrief's address holds its whole record, so it can be sent to someone else.
 
+**Audit an instruction** is for a quality engineer. It tries a supplier's written instruction on every part that the bench can deal, says whether it's safe, and offers the least change that would make it so.
+
     stet run --watch    # serves it at http://127.0.0.1:8080
     stet test           # needs Node 22.15 or later, and Chromium
     stet prove
@@ -57,6 +59,26 @@ A *leaking spot* is one under 12 kN. The debrief of a leak lists a fault at a bo
 The rest go under "Also not by the book", which is left out when it's empty. A fault may be under both, each time with its own bolts and figures. A sealed cover's faults are all in one list.
 
 On a phone 390 pixels wide, the two replays stay side by side, the charts show their scale, and the text in the drawings is at least 10 pixels in size. The dials there have the bolts' numbers, and leave the forces to the bars.
+
+## The audit
+
+An *instruction* has a cover, whether dirty threads are brushed first, and one to ten passes. Each pass has a whole torque from 4 to 40 N·m, and an order that names every bolt exactly once: a circle rising from bolt 1, the page's crisscross, or numbers typed with spaces or commas. A new audit has the bench's cover, no brushing, and one circle at 24 N·m. A new pass starts as a copy of the last. A mistake is named at its pass, and no results show until it's put right.
+
+The instruction is carried out on a clean part and on every *delivery*, which is each placing of the dirty threads that the bench deals. Brushing takes just the dirty bolts, in rising order, before any pull. The instruction is **approved** if all of these parts seal.
+
+| Cover | Dirty threads | Deliveries |
+|-|-|-|
+| Water pump | One gritty | 6 |
+| Gearbox | One gritty and one rusty | 56 |
+| Rear axle | Two gritty and one rusty | 660 |
+
+**The audit assumes an exact wrench, and the bench's share of dirty threads.** It says nothing of a wrench that's out of calibration, or of a dirtier part.
+
+It shows the clean part's verdict and weakest spot, how many deliveries leak, how many leak at each spot, and the *worst delivery*, whose weakest spot has the least force. On a tie, threads are compared from bolt 1 upward, taking rusty before gritty before clean. The clean part and the worst delivery each open their ordinary debrief, and going back returns to the audit.
+
+**The remedy** for an instruction that isn't approved is a mix of three kinds of change: brushing first, using the crisscross order in every pass, and repeating the last pass, up to ten passes in all. Of the mixes that would be approved, it has the fewest kinds of change, then the fewest pulls, and then doesn't add brushing. If there's none, the gradual crisscross with brushing is offered.
+
+A valid instruction is in the page's address, behind a size and a checksum. An audit's address that's cut short, changed or without its checksum is refused. Auditing never changes the work on the bench or the saved leak tests.
 
 ## The rules that it keeps
 
