@@ -159,6 +159,11 @@ test "a pull out of turn doesn't count, and backing a bolt out starts the passes
   expect words_after([pull(1, 24)]).ends_with("Take a fresh part.")
 }
 
+test "the coach says of a scrapped cover only that the crisscross won't seal it" {
+  expect words_after([pull(1, 24)])
+    == "This gasket is damaged, and the crisscross won't seal it. Take a fresh part."
+}
+
 fn advice_on(tab: BrowserTab) -> Text { tab.texts(css(".advice")).join("") }
 
 test "the coach points at a bolt only once the wrench is set for it" with test_tabs {
