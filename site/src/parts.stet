@@ -34,13 +34,38 @@ pub data Part { cover: Cover, threads: List<Thread> } where threads.size == cove
 
 // A part from the supplier, on which a quarter of the threads are dirty.
 pub fn delivered(cover: Cover, seed: Int) -> Part {
+  spec dirty = cover.bolt_count / 4
+  claim result.cover == cover
+  claim is_made_of(result.threads, dirty / 2, dirty - dirty / 2, cover.bolt_count - dirty)
+
   var threads = List.filled_by(cover.bolt_count, i => {
     if i >= cover.bolt_count / 4 { Thread.clean } else if i % 2 == 0 { :gritty } else { :rusty }
   })
 
+  proof counts_before_the_shuffle(threads, dirty)
   var rng = random.new(seed)
   rng.shuffle(edit threads)
   Part { cover, threads }
+}
+
+pub spec fn is_made_of(row: [Thread], rusty: Int, gritty: Int, clean: Int) -> Bool {
+  row.count_of(:rusty) == rusty
+    and row.count_of(:gritty) == gritty
+    and row.count_of(:clean) == clean
+    and row.size == rusty + gritty + clean
+}
+
+proof fn counts_before_the_shuffle(row: [Thread], dirty: Int) {
+  require 0 <= dirty <= row.size
+  require every i, thread in row {
+    thread == if i >= dirty { Thread.clean } else if i % 2 == 0 { :gritty } else { :rusty }
+  }
+
+  claim is_made_of(row, dirty / 2, dirty - dirty / 2, row.size - dirty)
+
+  if row.size > 0 {
+    counts_before_the_shuffle(row[..row.size - 1], min(dirty, row.size - 1))
+  }
 }
 
 // The force in a bolt at the moment when the wrench clicks.
