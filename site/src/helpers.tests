@@ -1,7 +1,9 @@
 // Short ways to set up a job. Bolts are numbered from 1 here, as they are on the page.
+import random
 import ./assembly { Assembly }
+import ./instruction { Instruction, Order, Pass }
 import ./joint { Joint, Step }
-import ./parts { Cover, Part, Thread, Torque }
+import ./parts { Cover, Part, Position, Thread, Torque }
 
 pub fn clean_part(cover: Cover) -> Part {
   Part { cover, threads: List.filled(cover.bolt_count, Thread.clean) }
@@ -37,4 +39,35 @@ pub fn assembled(part: Part, steps: [Step]) -> Assembly {
 pub fn any_job(cover: Cover, threads: [Thread], steps: [Step]) -> Assembly {
   part = Part { cover, threads: List.filled_by(cover.bolt_count, i => threads.get(i) else :clean) }
   assembled(part, steps.map(step => Step { ..step, bolt: step.bolt % cover.bolt_count }))
+}
+
+// An instruction with the same order in every pass.
+pub fn written(cover: Cover, order: Order, torques: [Int], is_brushed: Bool = false) -> Instruction {
+  Instruction { cover, is_brushed, passes: torques.map(torque => Pass { torque, order }) }
+}
+
+// Makes an instruction out of a seed. Most rise to about the work order's torque and stay there,
+// since hardly any other comes near sealing.
+pub fn any_instruction(cover: Cover, seed: Int) -> Instruction {
+  var rng = random.new(seed)
+  var torque = 4 + rng.below(9)
+  top = if rng.below(8) == 0 { 40 } else { 22 + rng.below(7) }
+  usual = any_order(cover, edit rng)
+  var all = List<Pass>()
+  for _ in 0..=rng.below(10) {
+    all.push(Pass { torque, order: if rng.below(4) == 0 { any_order(cover, edit rng) } else { usual } })
+    torque = min(top, torque + 3 + rng.below(10))
+  }
+
+  Instruction { cover, is_brushed: rng.below(3) == 0, passes: all }
+}
+
+fn any_order(cover: Cover, edit rng: random.Rng) -> Order {
+  var bolts = List<Position>.filled_by(cover.bolt_count, i => i)
+  rng.shuffle(edit bolts)
+  match rng.below(3) {
+    0 => :circle
+    1 => :crisscross
+    else => :typed(bolts)
+  }
 }

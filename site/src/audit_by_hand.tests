@@ -1,0 +1,87 @@
+// README.md's audit, worked the slow way. It calls none of the page's code, so keep it apart.
+import ./by_hand
+import ./instruction { Instruction, Order }
+import ./joint { Step }
+import ./parts { Cover, Part, Thread }
+
+pub data Report {
+  is_approved: Bool,
+  clean_spots: List<Int>,
+  leak_count: Int,
+  leaks_by_spot: List<Int>,
+  worst_threads: List<Thread>,
+  worst_spots: List<Int>,
+}
+
+pub fn report(instruction: Instruction) -> Report {
+  cover = instruction.cover
+  clean_spots = spots_after(instruction, List.filled(cover.bolt_count, Thread.clean))
+  results = dealt(cover).map(threads => (threads, spots_after(instruction, threads)))
+  leak_count = results.count(((_, spots)) => spots.any(force => force < 12_000))
+  (worst_threads, worst_spots) = results.sorted_by(((threads, spots)) => {
+    (spots.sorted()[0], threads.map(rank))
+  })[0]
+
+  Report {
+    is_approved: leak_count == 0 and clean_spots.all(force => force >= 12_000),
+    clean_spots,
+    leak_count,
+    leaks_by_spot: List.filled_by(clean_spots.size, spot => {
+      results.count(((_, spots)) => spots[spot] < 12_000)
+    }),
+    worst_threads,
+    worst_spots,
+  }
+}
+
+table rank(thread: Thread) -> Int {
+  :rusty  => 0
+  :gritty => 1
+  :clean  => 2
+}
+
+// Puts each dirty thread on each clean bolt in turn.
+fn dealt(cover: Cover) -> List<List<Thread>> {
+  var rows = Set.of([List.filled(cover.bolt_count, Thread.clean)])
+  for dirt in [Thread.gritty, Thread.rusty, Thread.gritty][..cover.bolt_count / 4] {
+    var dirtier = Set<List<Thread>>()
+    for row in rows {
+      for bolt, thread in row {
+        if thread == :clean {
+          _ = dirtier.add(List.filled_by(row.size, i => if i == bolt { dirt } else { row[i] }))
+        }
+      }
+    }
+
+    rows = dirtier
+  }
+
+  var all = List<List<Thread>>()
+  for row in rows { all.push(row) }
+  all
+}
+
+fn spots_after(instruction: Instruction, threads: [Thread]) -> List<Int> {
+  var steps = List<Step>()
+  for bolt, thread in threads {
+    if instruction.is_brushed and thread != :clean { steps.push(Step { bolt, act: :brush }) }
+  }
+
+  for pass in instruction.passes {
+    for number in numbers(pass.order, threads.size) {
+      steps.push(Step { bolt: number - 1, act: :pull(pass.torque) })
+    }
+  }
+
+  by_hand.work_out(Part { cover: instruction.cover, threads }, steps).spots()
+}
+
+fn numbers(order: Order, count: Int) -> List<Int> {
+  match (order, count) {
+    (:typed(bolts), _) => bolts.map(bolt => bolt + 1)
+    (:circle, _) => List.filled_by(count, i => i + 1)
+    (:crisscross, 6) => [1, 4, 2, 5, 3, 6]
+    (:crisscross, 8) => [1, 5, 3, 7, 2, 6, 4, 8]
+    (:crisscross, _) => [1, 7, 4, 10, 2, 8, 5, 11, 3, 9, 6, 12]
+  }
+}
