@@ -42,6 +42,22 @@ pub fn Audit.is_approved(self) -> Bool {
   seal.is_sealed(@clean.joint) and @delivered.all(job => seal.is_sealed(job.joint))
 }
 
+// The same verdict, for less work, since it stops at the first part that leaks.
+pub fn would_approve(instruction: Instruction) -> Bool {
+  claim result == is_safe(instruction)
+
+  every_part = deliveries.all(instruction.cover) + [clean_part(instruction.cover)]
+  for i, part in every_part {
+    invariant every job: Assembly {
+      if follows(job, instruction) and every_part[..i].has(job.part) { seal.is_sealed(job.joint) }
+    }
+
+    if not seal.is_sealed(instruction.carry_out(part).joint) { return false }
+  }
+
+  true
+}
+
 proof fn these_parts_stand_for_all(audit: Audit) {
   spec all_seal = seal.is_sealed(audit.clean.joint)
     and every job in audit.delivered { seal.is_sealed(job.joint) }

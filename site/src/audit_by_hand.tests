@@ -1,6 +1,6 @@
 // README.md's audit, worked the slow way. It calls none of the page's code, so keep it apart.
 import ./by_hand
-import ./instruction { Instruction, Order }
+import ./instruction { Instruction, Order, Pass }
 import ./joint { Step }
 import ./parts { Cover, Part, Thread }
 
@@ -18,9 +18,8 @@ pub fn report(instruction: Instruction) -> Report {
   clean_spots = spots_after(instruction, List.filled(cover.bolt_count, Thread.clean))
   results = dealt(cover).map(threads => (threads, spots_after(instruction, threads)))
   leak_count = results.count(((_, spots)) => spots.any(force => force < 12_000))
-  (worst_threads, worst_spots) = results.sorted_by(((threads, spots)) => {
-    (spots.sorted()[0], threads.map(rank))
-  })[0]
+  (worst_threads, worst_spots) =
+    results.sorted_by(((threads, spots)) => { (spots.sorted()[0], threads.map(rank)) })[0]
 
   Report {
     is_approved: leak_count == 0 and clean_spots.all(force => force >= 12_000),
@@ -32,6 +31,28 @@ pub fn report(instruction: Instruction) -> Report {
     worst_threads,
     worst_spots,
   }
+}
+
+// Audits every mix in full, and keeps the best that's approved, if there is one.
+pub fn best_mix(given: Instruction) -> Instruction? {
+  var approved = List<((Int, Int, Bool), Instruction)>()
+  for brushes in [false, true] {
+    for crosses in [false, true] {
+      var passes = given.passes.map(pass => {
+        Pass { torque: pass.torque, order: if crosses { :crisscross } else { pass.order } }
+      })
+
+      while passes.size <= 10 {
+        changed = Instruction { ..given, is_brushed: given.is_brushed or brushes, passes }
+        kinds = Int(brushes) + Int(crosses) + Int(passes.size > given.passes.size)
+        pulls = passes.size * given.cover.bolt_count
+        if report(changed).is_approved { approved.push(((kinds, pulls, brushes), changed)) }
+        passes.push(passes[passes.size - 1])
+      }
+    }
+  }
+
+  approved.min_by(it => it.0).map(it => it.1)
 }
 
 table rank(thread: Thread) -> Int {

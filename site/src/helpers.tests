@@ -42,7 +42,12 @@ pub fn any_job(cover: Cover, threads: [Thread], steps: [Step]) -> Assembly {
 }
 
 // An instruction with the same order in every pass.
-pub fn written(cover: Cover, order: Order, torques: [Int], is_brushed: Bool = false) -> Instruction {
+pub fn written(
+  cover: Cover,
+  order: Order,
+  torques: [Int],
+  is_brushed: Bool = false,
+) -> Instruction {
   Instruction { cover, is_brushed, passes: torques.map(torque => Pass { torque, order }) }
 }
 
@@ -55,7 +60,11 @@ pub fn any_instruction(cover: Cover, seed: Int) -> Instruction {
   usual = any_order(cover, edit rng)
   var all = List<Pass>()
   for _ in 0..=rng.below(10) {
-    all.push(Pass { torque, order: if rng.below(4) == 0 { any_order(cover, edit rng) } else { usual } })
+    all.push(Pass {
+      torque,
+      order: if rng.below(4) == 0 { any_order(cover, edit rng) } else { usual },
+    })
+
     torque = min(top, torque + 3 + rng.below(10))
   }
 
