@@ -5,9 +5,11 @@ import site
 import widgets/dialog
 import widgets/tabs
 import widgets/toasts
+import ./audit_screen { AuditScreen }
 import ./bench
 import ./debrief { Debrief, UnreadableRecord }
 import ./help { Help }
+import ./instruction_text
 import ./keys
 import ./logbook { Logbook }
 import ./parts { Cover }
@@ -18,7 +20,8 @@ import ./toolbox { Toolbox }
 
 const config = site.Config { base: "./" }
 
-// A debrief's address ends with its record, so it can be bookmarked or sent to someone.
+// A debrief's address ends with its record, and an audit's with its instruction, so either can be
+// bookmarked or sent to someone.
 view Page() {
   live record = router.fragment()
 
@@ -28,6 +31,8 @@ view Page() {
       <Bench/>
     } else if record_text.read(@record) is some(job) {
       <Debrief key={@record} job={job} is_known_whole={record_text.is_known_whole(@record)}/>
+    } else if instruction_text.read(@record) is some(addressed) {
+      <AuditScreen addressed={addressed}/>
     } else {
       <UnreadableRecord/>
     }

@@ -28,7 +28,11 @@ fn read_bare(text: Str) -> Instruction? {
   prove every given: Instruction {
     given.passes.map(spelled_pass).join("-").parts('-') == given.passes.map(spelled_pass)
   }
-  prove every given: Instruction { every pass in given.passes { pass.order != :typed([]) } }
+
+  prove every given: Instruction {
+    every pass in given.passes { pass.order != :typed([]) }
+  }
+
   passes = try read_passes(words)
   if brushing is not "brushed" | "unbrushed" or not can_be_carried_out(cover, passes) {
     return none

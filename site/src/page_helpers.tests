@@ -1,5 +1,6 @@
 // Steps and questions that the page tests share.
 import test_tabs { BrowserTab, css, open_tab }
+import ./parts { Cover }
 import ./record_text
 
 // Opens the page with this record on the bench, so that a test knows which threads are dirty. It's
@@ -24,4 +25,56 @@ pub fn commentary(tab: BrowserTab) -> Text { tab.texts(css(".commentary")).join(
 // The steps for one pass through the bolts at each torque, as they're written in a record.
 pub fn written_passes(numbers: [Int], torques: [Int]) -> Text {
   torques.flat_map(torque => numbers.map(number => "{number}x{torque}")).join("-")
+}
+
+// Goes to the audit from the bench, and enters one pass at each torque. `order` is "Circle",
+// "Crisscross" or bolt numbers.
+pub fn enter_audit(
+  tab: BrowserTab,
+  cover: Cover,
+  order: Str,
+  torques: [Int],
+  is_brushed: Bool = false,
+) {
+  tab.click("Audit an instruction")
+  tab.type("Cover", "{cover.title}, {cover.bolt_count} bolts")
+  if is_brushed { tab.click("Brush dirty threads first") }
+  if order is "Circle" | "Crisscross" {
+    tab.type("Order of pass 1", order)
+  } else {
+    tab.type("Order of pass 1", "Typed")
+    tab.type("Bolts of pass 1", order)
+  }
+
+  for i, torque in torques {
+    if i > 0 { tab.click("Add a pass") }
+    tab.type("Torque of pass {i + 1}", "{torque}")
+  }
+}
+
+pub fn open_audit(
+  cover: Cover,
+  order: Str,
+  torques: [Int],
+  is_brushed: Bool = false,
+) -> BrowserTab {
+  tab = open_tab("/")
+  enter_audit(tab, cover, order, torques, is_brushed: is_brushed)
+  tab
+}
+
+// What's in the audit's fields, as in "pump, brushed: 8 circle, 24 crisscross".
+pub fn entered(tab: BrowserTab) -> Text {
+  passes = List.filled_by(tab.count(css(".pass")), i => {
+    choice = tab.value("Order of pass {i + 1}")
+    order = if choice == "typed" { "({tab.value("Bolts of pass {i + 1}")})" } else { choice }
+    "{tab.value("Torque of pass {i + 1}")} {order}"
+  })
+
+  brushing = if tab.is_checked("Brush dirty threads first") { ", brushed" } else { "" }
+  "{tab.value("Cover")}{brushing}: {passes.join(", ")}"
+}
+
+pub fn audit_verdict(tab: BrowserTab) -> Text {
+  tab.texts(css(".results [role=status] > *")).join(": ")
 }

@@ -24,6 +24,7 @@ p { margin: 0 }
 }
 
 .record { display: flex; flex: 1; flex-direction: column }
+.elsewhere { display: flex; flex-wrap: wrap; justify-content: space-around }
 .large { min-height: 3rem; font-size: 1.05rem }
 
 output { font-size: 2rem; font-weight: 700; line-height: 1; font-variant-numeric: tabular-nums }

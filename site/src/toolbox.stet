@@ -2,6 +2,8 @@
 import icons { Icon }
 import ./bench
 import ./inspector { Inspector }
+import ./instruction
+import ./instruction_text
 import ./leak_test { LeakTest }
 import ./parts
 import ./pull_list { PullList }
@@ -16,10 +18,16 @@ pub view Toolbox() {
     <WrenchSetting/>
     <Record/>
     <Testing/>
-    <button class="ghost" on.click={_ = await bench.take_fresh_part(bench.cover)}>
-      <Icon name={icons.rotate_ccw}/>
-      "Take a fresh part"
-    </button>
+    <div class="elsewhere">
+      <button class="ghost" on.click={_ = await bench.take_fresh_part(bench.cover)}>
+        <Icon name={icons.rotate_ccw}/>
+        "Take a fresh part"
+      </button>
+      <a class="button ghost" href="#{instruction_text.write(instruction.once_round(bench.cover))}">
+        <Icon name={icons.clipboard_check}/>
+        "Audit an instruction"
+      </a>
+    </div>
   </aside>
 }
 

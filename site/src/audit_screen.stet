@@ -1,0 +1,50 @@
+// The screen on which a supplier's instruction is audited.
+import icons { Icon }
+import router
+import ./audit_results { AuditResults }
+import ./draft { Draft }
+import ./instruction { Instruction }
+import ./instruction_form { InstructionForm }
+import ./instruction_text
+
+// `addressed` is the instruction in the page's address, which is the last that had no mistake.
+pub view AuditScreen(addressed: Instruction) {
+  var draft = Draft(addressed)
+  live entered = @draft.instruction()
+
+  task keep_the_address_current {
+    restart on @entered
+
+    if @entered is some(valid) and valid != addressed {
+      router.replace("#{instruction_text.write(valid)}")
+    }
+  }
+
+  // Another audit's link may be pasted in, or come back from the history. Typing only ever replaces
+  // the address, and the fields are then left as they were typed.
+  task follow_the_address {
+    restart on addressed
+
+    if router.arrival != :replaced { @draft = Draft(addressed) }
+  }
+
+  <main class="audit">
+    <header>
+      <hgroup>
+        <h2 tabindex="-1" autofocus>"Audit a work instruction"</h2>
+        <p>"It's tried on a clean part, and on every part that the bench can deal."</p>
+      </hgroup>
+      <button on.click={router.return_to("#")}>
+        <Icon name={icons.arrow_left}/>"Back to the bench"
+      </button>
+    </header>
+    <div class="sheets">
+      <InstructionForm draft={edit @draft}/>
+      if @entered is some(valid) {
+        <AuditResults given={valid}/>
+      } else {
+        <p class="empty">"The results will show once every mistake is put right."</p>
+      }
+    </div>
+  </main>
+}
