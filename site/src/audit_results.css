@@ -1,12 +1,25 @@
 .results {
   display: grid;
-  gap: 0.8rem;
+  grid-template-columns: minmax(0, 4fr) minmax(0, 3fr);
+  align-items: start;
+  gap: 0.8rem 1.2rem;
   padding: 1rem;
   border: 1px solid var(--line);
   border-radius: 1rem;
   background: var(--panel);
 }
 
-h3, p { margin: 0 }
+h3, h4, p { margin: 0 }
 h3 { font-size: 1.8rem; font-weight: 800 }
+h4 { font-size: 1rem }
+.finding { grid-column: 1 / -1 }
 .tally { font-size: 1.1rem }
+
+.parts { display: grid; gap: 0.6rem }
+.parts > p { font-size: 0.85rem }
+article { display: grid; gap: 0.45rem; padding: 0.8rem 0.9rem; border-radius: 0.6rem; background: var(--night) }
+header { display: flex; align-items: center; justify-content: space-between; gap: 0.5rem }
+
+@media (width < 70rem) {
+  .results { grid-template-columns: minmax(0, 1fr) }
+}

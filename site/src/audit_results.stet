@@ -1,12 +1,19 @@
 // What an audit found.
+import ./assembly { Assembly }
 import ./audit { Audit }
 import ./instruction { Instruction }
+import ./leak_map { LeakMap }
+import ./parts { Part }
+import ./result_badge { ResultBadge }
+import ./seal
+import ./units { kilonewtons, listed }
 
 pub view AuditResults(given: Instruction) {
   live found = Audit(given)
+  live worst = @found.worst()
 
   <section class="results" aria-label="The results">
-    <div role="status">
+    <div class="finding" role="status">
       if @found.is_approved() {
         <h3 class="good">"Approved"</h3>
       } else {
@@ -14,5 +21,36 @@ pub view AuditResults(given: Instruction) {
       }
       <p class="tally">"{@found.leak_count()} of {@found.delivered.size} deliveries leak."</p>
     </div>
+    <LeakMap part={@found.clean.part} counts={@found.leaks_by_spot()}/>
+    <div class="parts">
+      <TriedPart class="clean" title="The clean part" job={@found.clean}/>
+      <TriedPart class="worst" title="The worst delivery" job={@worst}/>
+      <p class="muted">
+        "The gasket needs {kilonewtons(seal.sealing_force)} kN all the way round. "
+        "The audit assumes an exact wrench, and the bench's share of dirty threads."
+      </p>
+    </div>
   </section>
+}
+
+view TriedPart(title: Str, job: Assembly, ...article) {
+  <article ...>
+    <header>
+      <h4>{title}</h4>
+      <ResultBadge is_sealed={seal.is_sealed(job.joint)}/>
+    </header>
+    <p>
+      "{name_dirt(job.part)} Its weakest spot has {kilonewtons(seal.weakest_force(job.joint))} kN, "
+      "{seal.name_spot(job.part.cover, seal.weakest_spot(job.joint))}."
+    </p>
+  </article>
+}
+
+fn name_dirt(part: Part) -> Text {
+  var dirty = List<Text>()
+  for position, thread in part.threads {
+    if thread != :clean { dirty.push("bolt {position + 1} {thread.name}") }
+  }
+
+  if dirty.is_empty() { "It has no dirty thread." } else { "It comes with {listed(dirty)}." }
 }

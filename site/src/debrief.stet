@@ -6,7 +6,6 @@ import widgets/toasts
 import ./assembly { Assembly }
 import ./comparison { Comparison }
 import ./lessons { Findings, Recipe }
-import ./parts { Cover }
 import ./seal
 import ./units { kilonewtons }
 
@@ -24,7 +23,7 @@ pub view Debrief(job: Assembly, is_known_whole: Bool) {
         <p>
           "The gasket needs {kilonewtons(seal.sealing_force)} kN all the way round. "
           "Its weakest spot had {kilonewtons(seal.weakest_force(job.joint))} kN, "
-          "{name_spot(job.part.cover, seal.weakest_spot(job.joint))}. "
+          "{seal.name_spot(job.part.cover, seal.weakest_spot(job.joint))}. "
           "Beside your replay is the same part, brushed and tightened by the book."
         </p>
       </hgroup>
@@ -51,12 +50,6 @@ fn headline(job: Assembly) -> Text {
   } else {
     "After {clicks}, {cover} leaks"
   }
-}
-
-fn name_spot(cover: Cover, spot: Int) -> Text {
-  position = spot / 2
-  if spot % 2 == 0 { return "under bolt {position + 1}" }
-  "between bolts {position + 1} and {cover.next(position) + 1}"
 }
 
 fn copy_link() {

@@ -1,6 +1,7 @@
 // The leak test. It's judged from the force on the gasket, and never looks at the wrench.
 import ./gasket { Damage }
 import ./joint { Joint }
+import ./parts { Cover }
 
 // The gasket holds the test pressure wherever it's pressed with at least this force.
 pub const sealing_force = 12_000
@@ -60,6 +61,12 @@ pub fn weakest_spot(joint: Joint) -> Int {
   claim every spot in 0..result { spot_forces(joint)[spot] > weakest_force(joint) }
 
   spot_forces(joint).find(weakest_force(joint)) else panic("the weakest force is some spot's")
+}
+
+pub fn name_spot(cover: Cover, spot: Int) -> Text {
+  position = spot / 2
+  if spot % 2 == 0 { return "under bolt {position + 1}" }
+  "between bolts {position + 1} and {cover.next(position) + 1}"
 }
 
 // The pressure that a spot holds before it starts to bubble, up to that of the test.

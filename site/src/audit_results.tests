@@ -1,0 +1,85 @@
+import test_tabs { BrowserTab, css, open_tab }
+import ./audit_by_hand
+import ./helpers { any_instruction }
+import ./instruction_text
+import ./page_helpers { audit_verdict, open_audit }
+import ./parts { Cover }
+
+with test_tabs
+
+fn said_of(tab: BrowserTab, part: Str) -> Text {
+  tab.texts(css(".{part} :is(.badge, p)")).join(": ")
+}
+
+fn open_mixed_axle() -> BrowserTab {
+  tab = open_audit(:axle, "Crisscross", [8, 16, 24, 24])
+  tab.type("Order of pass 4", "Circle")
+  tab
+}
+
+test "one circle leaks on a clean gearbox, and on every delivery" {
+  tab = open_audit(:gearbox, "Circle", [24])
+  expect said_of(tab, "clean")
+    == "Leaks: It has no dirty thread. Its weakest spot has 0.0 kN, under bolt 1."
+  expect said_of(tab, "worst")
+    == "Leaks: It comes with bolt 1 rusty and bolt 2 gritty. "
+      + "Its weakest spot has 0.0 kN, between bolts 1 and 2."
+}
+
+test "an axle's clean part can seal while all of its deliveries leak" {
+  tab = open_mixed_axle()
+  expect audit_verdict(tab) == "Not approved: 660 of 660 deliveries leak."
+  expect said_of(tab, "clean")
+    == "Sealed: It has no dirty thread. Its weakest spot has 12.2 kN, between bolts 9 and 10."
+  expect said_of(tab, "worst")
+    == "Leaks: It comes with bolt 8 gritty, bolt 9 gritty and bolt 10 rusty. "
+      + "Its weakest spot has 5.4 kN, under bolt 3."
+  tags = tab.texts(css(".leak-tag"))
+  expect tags.size == 24 and [0, 5, 20].map(spot => tags[spot].to_int() else -1) == [273, 425, 165]
+}
+
+test "the drawing has each spot's leaks at that spot, and says them in words" {
+  tab = open_audit(:pump, "Circle", [11, 14, 27, 27, 27])
+  expect audit_verdict(tab) == "Not approved: 4 of 6 deliveries leak."
+  expect tab.texts(css(".leak-tag")).join(" ") == "0 1 2 1 0 0 0 0 0 0 0 0"
+  expect tab.texts(css(".leak-tag.leaks")) == ["1", "2", "1"]
+  expect tab.attribute(css(".leak-tag.leaks", text: "2"), "transform") == "translate(232.1 -134.0)"
+  expect tab.attribute(css(".leak-map svg"), "aria-label")
+    == "Deliveries that leak: 1 between bolts 1 and 2, 2 under bolt 2 and 1 between bolts 2 and 3"
+  expect said_of(tab, "clean").ends_with("13.6 kN, under bolt 2.")
+  expect said_of(tab, "worst")
+    == "Leaks: It comes with bolt 5 gritty. Its weakest spot has 11.1 kN, under bolt 2."
+  tab.click("Brush dirty threads first")
+  expect tab.count(css(".leaks")) == 0
+  expect tab.attribute(css(".leak-map svg"), "aria-label") == "No delivery leaks anywhere"
+}
+
+fn least(spots: [Int]) -> Text {
+  force = spots.sorted()[0]
+  "has {force / 1000}.{force % 1000 / 100} kN"
+}
+
+test "the page's figures are those of an audit that's worked by hand" {
+  given = any_instruction(each(Cover.pump, Cover.gearbox), each(0..8))
+  report = audit_by_hand.report(given)
+  tab = open_tab("/#{instruction_text.write(given)}")
+  verdict = if report.is_approved { "Approved" } else { "Not approved" }
+  expect audit_verdict(tab).starts_with("{verdict}: {report.leak_count} of ")
+  expect tab.texts(css(".leak-tag")) == report.leaks_by_spot.map(count => "{count}")
+  expect said_of(tab, "clean").contains(least(report.clean_spots))
+  expect said_of(tab, "worst").contains(least(report.worst_spots))
+}
+
+test "on a phone, nothing scrolls sideways and the drawing's text can be read" {
+  tab = open_mixed_axle()
+  tab.resize(390, 844)
+  expect not tab.overflows_horizontally(css("html"))
+
+  // The box around a line of text is up to a fifth over its size.
+  figures = tab.bounding_boxes(css(".leak-map text"))
+  expect figures.size == 24 + 12 and figures.all(box => box.height.round() >= 12.0)
+  expect figures.all(figure => figures.count(other => other.overlaps(figure)) == 1)
+  tab.type("Order of pass 2", "Typed")
+  tab.paste("Bolts of pass 2", "1 2 {"word".repeat(40)}")
+  expect tab.count(css(".mistakes")) == 1 and not tab.overflows_horizontally(css("html"))
+}
