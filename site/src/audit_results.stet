@@ -4,9 +4,11 @@ import ./audit { Audit }
 import ./instruction { Instruction }
 import ./leak_map { LeakMap }
 import ./parts { Part }
+import ./record_text
 import ./result_badge { ResultBadge }
 import ./seal
 import ./units { kilonewtons, listed }
+import ./way_back
 
 pub view AuditResults(given: Instruction) {
   live found = Audit(given)
@@ -23,8 +25,8 @@ pub view AuditResults(given: Instruction) {
     </div>
     <LeakMap part={@found.clean.part} counts={@found.leaks_by_spot()}/>
     <div class="parts">
-      <TriedPart class="clean" title="The clean part" job={@found.clean}/>
-      <TriedPart class="worst" title="The worst delivery" job={@worst}/>
+      <TriedPart class="clean" name="clean part" job={@found.clean}/>
+      <TriedPart class="worst" name="worst delivery" job={@worst}/>
       <p class="muted">
         "The gasket needs {kilonewtons(seal.sealing_force)} kN all the way round. "
         "The audit assumes an exact wrench, and the bench's share of dirty threads."
@@ -33,16 +35,19 @@ pub view AuditResults(given: Instruction) {
   </section>
 }
 
-view TriedPart(title: Str, job: Assembly, ...article) {
+view TriedPart(name: Str, job: Assembly, ...article) {
+  live record = record_text.write(job)
+
   <article ...>
     <header>
-      <h4>{title}</h4>
+      <h4>"The {name}"</h4>
       <ResultBadge is_sealed={seal.is_sealed(job.joint)}/>
     </header>
     <p>
       "{name_dirt(job.part)} Its weakest spot has {kilonewtons(seal.weakest_force(job.joint))} kN, "
       "{seal.name_spot(job.part.cover, seal.weakest_spot(job.joint))}."
     </p>
+    <a href="#{@record}" on.click={way_back.leave_audit_for(@record)}>"Debrief the {name}"</a>
   </article>
 }
 

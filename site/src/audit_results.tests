@@ -1,8 +1,8 @@
-import test_tabs { BrowserTab, css, open_tab }
+import test_tabs { BrowserTab, css, open_tab, wait }
 import ./audit_by_hand
 import ./helpers { any_instruction }
 import ./instruction_text
-import ./page_helpers { audit_verdict, open_audit }
+import ./page_helpers { audit_verdict, enter_audit, entered, open_audit, open_bench }
 import ./parts { Cover }
 
 with test_tabs
@@ -12,8 +12,9 @@ fn said_of(tab: BrowserTab, part: Str) -> Text {
 }
 
 fn open_mixed_axle() -> BrowserTab {
-  tab = open_audit(:axle, "Crisscross", [8, 16, 24, 24])
+  tab = open_audit(:pump, "Crisscross", [8, 16, 24, 24])
   tab.type("Order of pass 4", "Circle")
+  tab.type("Cover", "Rear axle, 12 bolts")
   tab
 }
 
@@ -54,6 +55,79 @@ test "the drawing has each spot's leaks at that spot, and says them in words" {
   expect tab.attribute(css(".leak-map svg"), "aria-label") == "No delivery leaks anywhere"
 }
 
+test "the worst delivery opens its ordinary debrief, and going back shows the same audit" {
+  set_time_limit(2m)
+  tab = open_mixed_axle()
+  (address, screen) = (tab.address(), tab.screen())
+  tab.click("Debrief the worst delivery")
+  expect tab.is_visible("After 48 clicks, the rear axle cover leaks")
+  expect tab.has_text(css(".debrief"), "Its weakest spot had 5.4 kN, under bolt 3.")
+  if each(true, false) { tab.click("Back to the audit") } else { tab.back() }
+  expect tab.address() == address and tab.screen() == screen
+  expect entered(tab) == "axle: 8 crisscross, 16 crisscross, 24 crisscross, 24 circle"
+  tab.click("Debrief the clean part")
+  expect tab.is_visible("After 48 clicks, the rear axle cover is sealed")
+  expect tab.has_text(css(".debrief"), "Its weakest spot had 12.2 kN, between bolts 9 and 10.")
+  tab.reload()
+  tab.back()
+  expect tab.address() == address and tab.screen() == screen
+}
+
+test "a brushed delivery's record starts by brushing its dirty bolts" {
+  tab = open_audit(:axle, "Crisscross", [12, 24, 24, 24], is_brushed: true)
+  tab.click("Debrief the worst delivery")
+  expect tab.address().contains(".axle.rggccccccccc.b1-b2-b3-1x12-7x12-")
+}
+
+test "a debrief that the audit didn't open still leads back to the bench" {
+  tab = open_bench("pump.gccccc.1x24-2x24-3x24-4x24-5x24-6x24")
+  tab.click("Audit an instruction")
+  tab.click("Debrief the worst delivery")
+  worst = tab.address()
+  tab.visit("/#pump.cccccc.1x24")
+  tab.click("Back to the bench")
+  tab.click("Run the leak test")
+  wait(3s)
+  tab.click("See why")
+  expect tab.address() == worst and tab.is_visible("Back to the bench")
+}
+
+test "after a reload, or a visit to the bench, a debrief's button still goes where it says" {
+  tab = open_audit(:pump, "Circle", [24])
+  tab.click("Debrief the clean part")
+  if each(true, false) {
+    tab.reload()
+  } else {
+    tab.click("Try it with the coach")
+    tab.back()
+  }
+
+  tab.click("Back to the bench")
+  expect tab.is_visible("Run the leak test")
+}
+
+test "auditing leaves the bench and the saved leak tests as they were" {
+  tab = open_bench("gearbox.ccgcccrc.")
+  tab.click("Run the leak test")
+  wait(3s)
+  tab.click("Back to the bench")
+  tab.click("Pull bolt 3")
+  (bench, stored) = (tab.screen(), all_that_is_stored(tab))
+  enter_audit(tab, :pump, "1, 3, 5 2,4,6", [8, 16, 24, 24], is_brushed: true)
+  tab.click("Debrief the worst delivery")
+  wait(5s)
+  tab.click("Back to the audit")
+  tab.press("2")
+  tab.click("Back to the bench")
+  expect tab.texts(css(".steps li")) == ["3 at 24"] and tab.count(css(".logbook tbody tr")) == 1
+  expect tab.screen() == bench and all_that_is_stored(tab) == stored
+}
+
+fn all_that_is_stored(tab: BrowserTab) -> List<Text?> {
+  tab.stored_keys(:tab).map(key => tab.stored(:tab, key))
+    + tab.stored_keys(:local).map(key => tab.stored(:local, key))
+}
+
 fn least(spots: [Int]) -> Text {
   force = spots.sorted()[0]
   "has {force / 1000}.{force % 1000 / 100} kN"
@@ -71,6 +145,7 @@ test "the page's figures are those of an audit that's worked by hand" {
 }
 
 test "on a phone, nothing scrolls sideways and the drawing's text can be read" {
+  set_time_limit(2m)
   tab = open_mixed_axle()
   tab.resize(390, 844)
   expect not tab.overflows_horizontally(css("html"))

@@ -34,9 +34,7 @@ pub view AuditScreen(addressed: Instruction) {
         <h2 tabindex="-1" autofocus>"Audit a work instruction"</h2>
         <p>"It's tried on a clean part, and on every part that the bench can deal."</p>
       </hgroup>
-      <button on.click={router.return_to("#")}>
-        <Icon name={icons.arrow_left}/>"Back to the bench"
-      </button>
+      <a class="button" href="#"><Icon name={icons.arrow_left}/>"Back to the bench"</a>
     </header>
     <div class="sheets">
       <InstructionForm draft={edit @draft}/>

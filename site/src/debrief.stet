@@ -1,13 +1,13 @@
 // The screen that explains a tested cover. All of it is worked out from the record.
 import browser
 import icons { Icon }
-import router
 import widgets/toasts
 import ./assembly { Assembly }
 import ./comparison { Comparison }
 import ./lessons { Findings, Recipe }
 import ./seal
 import ./units { kilonewtons }
+import ./way_back
 
 pub view Debrief(job: Assembly, is_known_whole: Bool) {
   <main class="debrief">
@@ -30,8 +30,9 @@ pub view Debrief(job: Assembly, is_known_whole: Bool) {
       <button class="ghost" on.click={await copy_link()}>
         <Icon name={icons.link}/>"Copy link"
       </button>
-      <button on.click={router.return_to("#")}>
-        <Icon name={icons.arrow_left}/>"Back to the bench"
+      <button on.click={way_back.go()}>
+        <Icon name={icons.arrow_left}/>
+        if way_back.is_from_an_audit { "Back to the audit" } else { "Back to the bench" }
       </button>
     </header>
     <Comparison job={job}/>

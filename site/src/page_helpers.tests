@@ -37,7 +37,6 @@ pub fn enter_audit(
   is_brushed: Bool = false,
 ) {
   tab.click("Audit an instruction")
-  tab.type("Cover", "{cover.title}, {cover.bolt_count} bolts")
   if is_brushed { tab.click("Brush dirty threads first") }
   if order is "Circle" | "Crisscross" {
     tab.type("Order of pass 1", order)
@@ -50,6 +49,9 @@ pub fn enter_audit(
     if i > 0 { tab.click("Add a pass") }
     tab.type("Torque of pass {i + 1}", "{torque}")
   }
+
+  // This comes last, since each change audits again, and an axle's audit is the slowest.
+  tab.type("Cover", "{cover.title}, {cover.bolt_count} bolts")
 }
 
 pub fn open_audit(
