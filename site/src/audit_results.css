@@ -7,6 +7,7 @@
   border: 1px solid var(--line);
   border-radius: 1rem;
   background: var(--panel);
+  outline: none;
 }
 
 h3, h4, p { margin: 0 }
@@ -14,6 +15,20 @@ h3 { font-size: 1.8rem; font-weight: 800 }
 h4 { font-size: 1rem }
 .finding { grid-column: 1 / -1 }
 .tally { font-size: 1.1rem }
+
+.remedy {
+  display: flex;
+  flex-wrap: wrap;
+  grid-column: 1 / -1;
+  align-items: center;
+  gap: 0.6rem 1rem;
+  padding: 0.8rem 0.9rem;
+  border-radius: 0.6rem;
+  background: #f3ecd9;
+  color: #2a2618;
+
+  p { flex: 1 1 18rem }
+}
 
 .parts { display: grid; gap: 0.6rem }
 .parts > p { font-size: 0.85rem }

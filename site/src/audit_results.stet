@@ -1,10 +1,13 @@
 // What an audit found.
+import router
 import ./assembly { Assembly }
 import ./audit { Audit }
 import ./instruction { Instruction }
+import ./instruction_text
 import ./leak_map { LeakMap }
 import ./parts { Part }
 import ./record_text
+import ./remedy { Remedy }
 import ./result_badge { ResultBadge }
 import ./seal
 import ./units { kilonewtons, listed }
@@ -13,8 +16,9 @@ import ./way_back
 pub view AuditResults(given: Instruction) {
   live found = Audit(given)
   live worst = @found.worst()
+  live offer = remedy.for_audit(@found)
 
-  <section class="results" aria-label="The results">
+  <section class="results" aria-label="The results" tabindex="-1">
     <div class="finding" role="status">
       if @found.is_approved() {
         <h3 class="good">"Approved"</h3>
@@ -23,6 +27,7 @@ pub view AuditResults(given: Instruction) {
       }
       <p class="tally">"{@found.leak_count()} of {@found.delivered.size} deliveries leak."</p>
     </div>
+    if @offer is some(offer) { <Offer offer={offer}/> }
     <LeakMap part={@found.clean.part} counts={@found.leaks_by_spot()}/>
     <div class="parts">
       <TriedPart class="clean" name="clean part" job={@found.clean}/>
@@ -33,6 +38,16 @@ pub view AuditResults(given: Instruction) {
       </p>
     </div>
   </section>
+}
+
+// Applying it is a step in the history, so Back brings back what the supplier wrote.
+view Offer(offer: Remedy) {
+  <div class="remedy">
+    <p>{offer.words()}</p>
+    <button class="primary" on.click={router.step("#{instruction_text.write(offer.instruction)}")}>
+      "Apply the remedy"
+    </button>
+  </div>
 }
 
 view TriedPart(name: Str, job: Assembly, ...article) {

@@ -35,6 +35,7 @@ test "an axle's clean part can seal while all of its deliveries leak" {
   expect said_of(tab, "worst")
     == "Leaks: It comes with bolt 8 gritty, bolt 9 gritty and bolt 10 rusty. "
       + "Its weakest spot has 5.4 kN, under bolt 3."
+  expect offer_on(tab) == "To get it approved, brush the dirty threads first."
   tags = tab.texts(css(".leak-tag"))
   expect tags.size == 24 and [0, 5, 20].map(spot => tags[spot].to_int() else -1) == [273, 425, 165]
 }
@@ -53,6 +54,68 @@ test "the drawing has each spot's leaks at that spot, and says them in words" {
   tab.click("Brush dirty threads first")
   expect tab.count(css(".leaks")) == 0
   expect tab.attribute(css(".leak-map svg"), "aria-label") == "No delivery leaks anywhere"
+}
+
+fn offer_on(tab: BrowserTab) -> Text { tab.texts(css(".remedy p")).join("") }
+
+test "one press applies the gradual crisscross, and Back brings back what was written" {
+  tab = open_audit(:gearbox, "Circle", [24])
+  expect offer_on(tab).starts_with("No mix of brushing, the crisscross order and repeats gets it")
+  tab.click("Apply the remedy")
+  expect entered(tab)
+    == "gearbox, brushed: 8 crisscross, 16 crisscross, 24 crisscross, 24 crisscross, 24 crisscross"
+  expect audit_verdict(tab) == "Approved: 0 of 56 deliveries leak." and offer_on(tab) == ""
+  expect said_of(tab, "clean").ends_with("13.8 kN, between bolts 1 and 2.")
+  expect tab.is_focused("The results")
+  tab.back()
+  expect entered(tab) == "gearbox: 24 circle"
+  tab.forward()
+  tab.click("Back to the bench")
+  expect tab.is_visible("Run the leak test")
+}
+
+test "each kind of remedy is said in words, and is approved once it's applied" {
+  set_time_limit(2m)
+  (cover, order, torques, offered, applied, worst) = each(
+    (
+      Cover.pump,
+      "Circle",
+      "11 14 27 27 27",
+      "use the crisscross order in every pass.",
+      "pump: 11 crisscross, 14 crisscross, 27 crisscross, 27 crisscross, 27 crisscross",
+      "bolt 1 gritty. Its weakest spot has 12.5 kN, under bolt 1.",
+    ),
+    (
+      Cover.pump,
+      "Crisscross",
+      "9 14 27",
+      "repeat the last pass twice.",
+      "pump: 9 crisscross, 14 crisscross, 27 crisscross, 27 crisscross, 27 crisscross",
+      "bolt 1 gritty. Its weakest spot has 12.5 kN, under bolt 1.",
+    ),
+    (
+      Cover.axle,
+      "Circle",
+      "12 24",
+      "brush the dirty threads first, use the crisscross order in every pass and repeat the last pass twice.",
+      "axle, brushed: 12 crisscross, 24 crisscross, 24 crisscross, 24 crisscross",
+      "bolt 1 rusty, bolt 2 gritty and bolt 3 gritty. Its weakest spot has 13.0 kN, between bolts 1 and 2.",
+    ),
+  )
+  tab = open_audit(cover, order, torques.words().list().filter_map(torque => torque.to_int()))
+  expect offer_on(tab) == "To get it approved, {offered}"
+  tab.click("Apply the remedy")
+  expect entered(tab) == applied and audit_verdict(tab).starts_with("Approved: 0 of ")
+  expect said_of(tab, "worst") == "Sealed: It comes with {worst}"
+}
+
+test "a remedy can be applied again after it's been edited away" {
+  tab = open_audit(:pump, "Crisscross", [9, 14, 27])
+  for _ in 0..2 {
+    tab.click("Apply the remedy")
+    expect tab.count(css(".pass")) == 5 and audit_verdict(tab).starts_with("Approved")
+    for number in [5, 4] { tab.click("Remove pass {number}") }
+  }
 }
 
 test "the worst delivery opens its ordinary debrief, and going back shows the same audit" {
