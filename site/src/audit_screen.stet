@@ -1,4 +1,5 @@
 // The screen on which a supplier's instruction is audited.
+import browser
 import icons { Icon }
 import router
 import ./audit_results { AuditResults }
@@ -6,6 +7,7 @@ import ./draft { Draft }
 import ./instruction { Instruction }
 import ./instruction_form { InstructionForm }
 import ./instruction_text
+import ./sharing { copy_link }
 
 // `addressed` is the instruction in the page's address, which is the last that had no mistake.
 pub view AuditScreen(addressed: Instruction) {
@@ -34,6 +36,9 @@ pub view AuditScreen(addressed: Instruction) {
         <h2 tabindex="-1" autofocus>"Audit a work instruction"</h2>
         <p>"It's tried on a clean part, and on every part that the bench can deal."</p>
       </hgroup>
+      <button class="ghost" disabled={@entered is none} on.click={await share(addressed)}>
+        <Icon name={icons.link}/>"Copy link"
+      </button>
       <a class="button" href="#"><Icon name={icons.arrow_left}/>"Back to the bench"</a>
     </header>
     <div class="sheets">
@@ -45,4 +50,10 @@ pub view AuditScreen(addressed: Instruction) {
       }
     </div>
   </main>
+}
+
+// The browser's own address can lag behind quick typing, so the instruction isn't taken from there.
+fn share(given: Instruction) {
+  address = window.location.href
+  await copy_link("{address.cut('#').0}#{instruction_text.write(given)}", "audit")
 }

@@ -79,6 +79,29 @@ test "an instruction survives a reload" {
   expect entered(tab) == "pump, brushed: 8 (1, 3, 5, 2, 4, 6), 24 (1, 3, 5, 2, 4, 6), 24 crisscross"
 }
 
+test "the copied link shows the same instruction and results in a new browser" {
+  tab = open_typed_pump()
+  tab.click("Copy link")
+  link = tab.copied() else ""
+  expect link.starts_with("http") and link.ends_with(tab.address())
+  other = open_tab("/#{link.cut('#').1 else ""}", browser: "phone")
+  order = "(1, 3, 5, 2, 4, 6)"
+  expect entered(other) == "pump, brushed: 8 {order}, 16 {order}, 24 {order}, 24 {order}"
+  expect other.texts(css(".results")) == tab.texts(css(".results"))
+  expect other.has_text(css(".clean"), "13.5 kN, between bolts 1 and 2.")
+  tab.type("Torque of pass 1", "3")
+  expect tab.is_disabled("Copy link")
+}
+
+test "the help explains the audit, and what it assumes" {
+  tab = open_typed_pump()
+  tab.click("How it works")
+  expect tab.has_text(
+    css(".help"),
+    "assumes an exact wrench, and the bench's share of dirty threads",
+  )
+}
+
 test "another audit's link replaces what's in the fields, mistakes and all" {
   other = open_typed_pump()
   tab = open_audit(:gearbox, "Circle", [12, 24])
@@ -105,4 +128,9 @@ test "an address that's cut short, changed or without its checksum is refused" {
     tab.visit("/#{address}")
     expect tab.is_visible("This link's record can't be read") and tab.count(css(".audit")) == 0
   }
+}
+
+test "nothing that's pressed at random breaks an audit" {
+  set_time_limit(3m)
+  open_audit(:pump, "Circle", [9, 14, 27]).run_random_steps(40)
 }

@@ -1,11 +1,11 @@
 // The screen that explains a tested cover. All of it is worked out from the record.
 import browser
 import icons { Icon }
-import widgets/toasts
 import ./assembly { Assembly }
 import ./comparison { Comparison }
 import ./lessons { Findings, Recipe }
 import ./seal
+import ./sharing { copy_link }
 import ./units { kilonewtons }
 import ./way_back
 
@@ -27,7 +27,7 @@ pub view Debrief(job: Assembly, is_known_whole: Bool) {
           "Beside your replay is the same part, brushed and tightened by the book."
         </p>
       </hgroup>
-      <button class="ghost" on.click={await copy_link()}>
+      <button class="ghost" on.click={await copy_link(window.location.href, "replay")}>
         <Icon name={icons.link}/>"Copy link"
       </button>
       <button on.click={way_back.go()}>
@@ -50,14 +50,6 @@ fn headline(job: Assembly) -> Text {
     "After {clicks}, {cover} is sealed"
   } else {
     "After {clicks}, {cover} leaks"
-  }
-}
-
-fn copy_link() {
-  if await Clipboard.write(window.location.href) {
-    toasts.show("Copied. Whoever opens the link sees this same replay.", kind: :success)
-  } else {
-    toasts.show("The link couldn't be copied. It's this page's address.", kind: :error)
   }
 }
 

@@ -34,6 +34,13 @@ pub view Help(on.close) {
         "The cover seals only if the gasket has {kilonewtons(seal.sealing_force)} kN under every "
         "bolt and between every two."
       </li>
+      <li>
+        <strong>"An audit tries every part. "</strong>
+        "It carries out a written instruction on a clean part, and on each placing of the dirty "
+        "threads that the bench deals. It approves only if they all seal, and otherwise offers a "
+        "remedy. It assumes an exact wrench, and the bench's share of dirty threads: one on a pump, "
+        "two on a gearbox and three on an axle."
+      </li>
     </ul>
     <p class="muted">
       "This is a model for teaching. For a real cover, follow its own drawing and torque sequence."
