@@ -58,8 +58,9 @@ view TriedPart(name: Str, job: Assembly, ...article) {
       <h4>"The {name}"</h4>
       <ResultBadge is_sealed={seal.is_sealed(job.joint)}/>
     </header>
+    <p>{name_dirt(job.part)}</p>
     <p>
-      "{name_dirt(job.part)} Its weakest spot has {kilonewtons(seal.weakest_force(job.joint))} kN, "
+      "Its weakest spot has {kilonewtons(seal.weakest_force(job.joint))} kN, "
       "{seal.name_spot(job.part.cover, seal.weakest_spot(job.joint))}."
     </p>
     <a href="#{@record}" on.click={way_back.leave_audit_for(@record)}>"Debrief the {name}"</a>

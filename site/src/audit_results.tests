@@ -8,7 +8,7 @@ import ./parts { Cover }
 with test_tabs
 
 fn said_of(tab: BrowserTab, part: Str) -> Text {
-  tab.texts(css(".{part} :is(.badge, p)")).join(": ")
+  "{tab.texts(css(".{part} .badge"))[0]}: {tab.texts(css(".{part} p")).join(" ")}"
 }
 
 fn open_mixed_axle() -> BrowserTab {

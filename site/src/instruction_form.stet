@@ -52,7 +52,7 @@ view PassFields(number: Int, edit pass: DraftPass, cover: Cover, is_the_only_one
         aria-invalid={not @pass.torque_mistakes().is_empty()}
         value={edit @pass.torque}
       />
-      "N·m"
+      <span>"N·m"</span>
     </div>
     <select aria-label="Order of pass {number}" value={edit @pass.choice}>
       for choice in OrderChoice.all { <option value={choice.name}>{choice.label}</option> }
