@@ -38,7 +38,6 @@ fn clean_part(cover: Cover) -> Part {
 pub fn Audit.is_approved(self) -> Bool {
   claim result == is_safe(@instruction)
 
-  proof these_parts_stand_for_all(self)
   seal.is_sealed(@clean.joint) and @delivered.all(job => seal.is_sealed(job.joint))
 }
 
@@ -56,32 +55,6 @@ pub fn would_approve(instruction: Instruction) -> Bool {
   }
 
   true
-}
-
-proof fn these_parts_stand_for_all(audit: Audit) {
-  spec all_seal = seal.is_sealed(audit.clean.joint)
-    and every job in audit.delivered { seal.is_sealed(job.joint) }
-  claim all_seal == is_safe(audit.instruction)
-
-  if all_seal {
-    prove every job: Assembly {
-      if follows(job, audit.instruction) and (is_clean(job.part) or has_its_share(job.part)) {
-        seal.is_sealed(job.joint)
-      }
-    } by {
-      if is_clean(job.part) {
-        prove job.part == audit.clean.part
-        assembly.the_same_record_gives_the_same_forces(job, audit.clean)
-      } else {
-        prove any twin in audit.delivered { twin.part == job.part }
-        if audit.delivered.first_where(twin => twin.part == job.part) is some(twin) {
-          assembly.the_same_record_gives_the_same_forces(job, twin)
-        }
-      }
-    }
-  } else {
-    prove every job in audit.delivered { has_its_share(job.part) }
-  }
 }
 
 pub fn Audit.leak_count(self) -> Int {

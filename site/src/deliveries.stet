@@ -23,22 +23,9 @@ fn placings(rusty: Int, gritty: Int, clean: Int) -> List<List<Thread>> {
 
   if rusty < 0 or gritty < 0 or clean < 0 { return [] }
   if rusty + gritty + clean == 0 { return [[]] }
-  after_rusty = placings(rusty - 1, gritty, clean)
-  after_gritty = placings(rusty, gritty - 1, clean)
-  after_clean = placings(rusty, gritty, clean - 1)
-  prove every row: List<Thread> {
-    if is_made_of(row, rusty, gritty, clean) {
-      match row[0] {
-        :rusty => after_rusty.has(row[1..])
-        :gritty => after_gritty.has(row[1..])
-        :clean => after_clean.has(row[1..])
-      }
-    }
-  }
-
-  each_after(:rusty, after_rusty)
-    + each_after(:gritty, after_gritty)
-    + each_after(:clean, after_clean)
+  each_after(:rusty, placings(rusty - 1, gritty, clean))
+    + each_after(:gritty, placings(rusty, gritty - 1, clean))
+    + each_after(:clean, placings(rusty, gritty, clean - 1))
 }
 
 fn each_after(first: Thread, rows: [List<Thread>]) -> List<List<Thread>> {

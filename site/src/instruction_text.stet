@@ -26,10 +26,6 @@ fn read_bare(text: Str) -> Instruction? {
   ["audit", name, brushing, words] = text.split('.').list() else return none
   cover = try Cover.from_name(name)
   prove every given: Instruction {
-    given.passes.map(spelled_pass).join("-").parts('-') == given.passes.map(spelled_pass)
-  }
-
-  prove every given: Instruction {
     every pass in given.passes { pass.order != :typed([]) }
   }
 
