@@ -7,7 +7,7 @@ Choose a cover, inspect its threads, set the wrench, and press the bolts in any 
 **Audit an instruction** is for a quality engineer. It tries a supplier's written instruction on every part that the bench can deal, says whether it's safe, and offers the least change that would make it so.
 
     stet run --watch    # serves it at http://127.0.0.1:8080
-    stet test           # needs Node 22.15 or later, and Chromium
+    stet test           # needs Node 22.15 or later, and Chromium, and with --scripts, Python 3
     stet prove
     stet release        # writes the site to site/dist
 
@@ -74,11 +74,13 @@ The instruction is carried out on a clean part and on every *delivery*, which is
 
 **The audit assumes an exact wrench, and the bench's share of dirty threads.** It says nothing of a wrench that's out of calibration, or of a dirtier part.
 
-It shows the clean part's verdict and weakest spot, how many deliveries leak, how many leak at each spot, and the *worst delivery*, whose weakest spot has the least force. On a tie, threads are compared from bolt 1 upward, taking rusty before gritty before clean. The clean part and the worst delivery each open their ordinary debrief, and going back returns to the audit.
+It shows the clean part's verdict and weakest spot, how many deliveries leak, how many leak at each spot, and the *worst delivery*, whose weakest spot has the least force. On a tie, threads are compared from bolt 1 upward, taking rusty before gritty before clean. The clean part and the worst delivery each open their ordinary debrief, and going back returns to the audit. Once that debrief has been reloaded, its own button leads to the bench, and the browser's Back still leads to the audit.
 
-**The remedy** for an instruction that isn't approved is a mix of three kinds of change: brushing first, using the crisscross order in every pass, and repeating the last pass, up to ten passes in all. Of the mixes that would be approved, it has the fewest kinds of change, then the fewest pulls, and then doesn't add brushing. If there's none, the gradual crisscross with brushing is offered.
+**The remedy** for an instruction that isn't approved is a mix of three kinds of change: brushing first, using the crisscross order in every pass, and repeating the last pass, up to ten passes in all. Of the mixes that would be approved, it has the fewest kinds of change, then the fewest pulls, and then doesn't add brushing. If there's none, the gradual crisscross with brushing is offered. One press applies the remedy, and the browser's Back undoes that.
 
-A valid instruction is in the page's address, behind a size and a checksum. An audit's address that's cut short, changed or without its checksum is refused. Auditing never changes the work on the bench or the saved leak tests.
+A valid instruction is in the page's address, behind a size and a checksum, and **Copy link** gives it. While there's a mistake, the address has the last valid instruction, and the link can't be copied. A typed order comes back from an address with commas between its numbers. An audit's address that's cut short, changed or without its checksum is refused.
+
+Auditing never changes the work on the bench or the saved leak tests. Any audit appears with its remedy within two seconds. At 390 pixels wide nothing scrolls sideways, and the drawing's text is at least 10 pixels in size.
 
 ## The rules that it keeps
 
@@ -99,6 +101,10 @@ These are proved, for calls that return. No proof covers a handler or a view, or
 - **The coach doesn't scrap a cover that passes, or that the crisscross would save.** It says to scrap a cover exactly when the gasket is harmed, and the cover neither passes now nor would after a fresh crisscross. It says "harmed, but it holds" of just the harmed covers that pass. Working out the fresh crisscross is only tested.
 - The weakest spot has the least force, and is the first that does. Putting its place into words is only tested.
 - **A leak is blamed on the faults that are near it.** Each fault that the debrief's checks find at a bolt goes under exactly one heading, by the rules above, and nothing else is listed. "Why it leaks" is never empty for a leak, and for each leaking spot it has a fault at one of that spot's own bolts.
+- **An instruction is approved exactly when following it on the bench seals a clean part and every delivery.** The deliveries are just the parts that have the bench's share of dirty threads, and the bench deals no other.
+- **An audit's figures are the bench's.** Each of its parts is a job whose record is just the instruction's steps, and every pass pulls each bolt once. The counts of leaks, in all and at each spot, are of those jobs, and the worst is the first that has the least force. That each delivery is listed only once, and in the order that settles a tie, is tested for all three covers.
+- **A remedy is offered for just the instructions that aren't approved, and is itself approved.** That holds because each offer is tried on every part first. For the gradual crisscross it's a check on every call, which is tested to pass on all three covers. A mix changes just what it names, no better mix would be approved, and the gradual crisscross is offered only if no mix would be.
+- **An audit's address reads back as the same instruction.** It's never read as any instruction if it's cut short anywhere, has one byte changed or is without its size and checksum.
 
 These are only tested:
 
@@ -106,6 +112,9 @@ These are only tested:
 - That obeying the coach always gets to the end, and so seals any cover that it doesn't scrap at once.
 - That a record is refused if it's damaged in other ways, such as a character that's lost or added, or two steps that are swapped. Its checksum catches accidents, and not a forgery.
 - That the debrief's checks find the right faults, and all of its wording and figures. A fault is blamed for being near a leak, and nothing says that the cover would have sealed without it.
+- Reading a typed instruction and naming its mistakes, which bolts come first in a circle or a crisscross, and the words of an audit and its remedy. Audits and remedies are also compared with a separate, slow version.
+- That an audit's address, whole or damaged, never opens as a debrief, and that auditing leaves the bench and the saved leak tests alone.
+- An audit's speed. A script times the slowest, which have ten passes on 660 axles, in the built site. They take about 0.4 seconds on the machine that it was written on.
 - All that the page draws, does and stores, including that each press adds its one step to the record, and that it asks or warns before a fresh part or a reload loses any work. The page tests read back its figures and drawings, and follow whole jobs from the bench to a shared link, beside a separate version of the rules above.
 
 Nothing checks how the click sounds, or how the animations move.
@@ -114,7 +123,7 @@ Nothing checks how the click sounds, or how the animations move.
 
 Each tab keeps its work in progress through a reload, until it's closed. If the browser won't save it, the bench says so, and the browser asks before the page is left. Taking a fresh part asks first, unless the old one is untouched or its record is among the saved leak tests. A saved job that can't be read gives way to a fresh part.
 
-The browser keeps the last twenty leak tests, and whether the sound is muted. If two tabs finish a test within a few milliseconds, one of the two may not be kept. Nothing is sent anywhere. A record holds steps and no forces, so a change to the model's numbers changes what old links show.
+The browser keeps the last twenty leak tests, and whether the sound is muted. If two tabs finish a test within a few milliseconds, one of the two may not be kept. An audit is kept only in its address. Nothing is sent anywhere. A record holds steps and no forces, so a change to the model's numbers changes what old links show.
 
 A record starts with its own size and checksum. The page's first version wrote neither, so there's no telling whether one of its links is whole. Such a link still opens, under a warning that says so. Work and leak tests that it saved in the browser are read with no warning.
 
@@ -133,9 +142,12 @@ It's all in site/src.
 | parts, joint, gasket, seal | The model, and the leak test's verdict |
 | assembly, record_text, envelope | The record, its replay, its written form and that form's checksum |
 | crisscross, coach, playback, findings | The model sequence, and what the coach and the debrief say |
-| bench, keys, sound, logbook | The state |
+| instruction, deliveries, audit, remedy | The audit's rules |
+| draft, instruction_text | An instruction as it's typed, and as it's written in an address |
+| bench, keys, sound, logbook, way_back | The state |
 | stage, toolbox, inspector, leak_test | The bench's views |
 | debrief, comparison, lessons | The debrief's views |
+| audit_screen, instruction_form, audit_results, leak_map | The audit's views |
 | The rest | The page's frame, its help and the drawings |
 
-It uses Stet's look, dialogs, tabs, toasts, shortcuts, icons and data table. It leaves out extra/undo, since a real pull can't be taken back and the record has to be complete, and extra/zoomable, since each picture fits the screen. It has no tooltips, since a phone can't hover and the explanations are on the page. The record of steps is a run of small labels and the bars are a chart, so neither is a data table.
+It uses Stet's look, dialogs, tabs, toasts, shortcuts, icons and data table. It leaves out extra/undo, since a real pull can't be taken back and the record has to be complete, and extra/zoomable, since each picture fits the screen. It has no tooltips, since a phone can't hover and the explanations are on the page. The record of steps is a run of small labels and the bars are a chart, so neither is a data table. An audit's passes are a form's fields, with nothing to sort or filter and no need to be moved, so they use neither the data table nor extra/sortable.
