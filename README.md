@@ -112,7 +112,7 @@ These are only tested:
 - That obeying the coach always gets to the end, and so seals any cover that it doesn't scrap at once.
 - That a record is refused if it's damaged in other ways, such as a character that's lost or added, or two steps that are swapped. Its checksum catches accidents, and not a forgery.
 - That the debrief's checks find the right faults, and all of its wording and figures. A fault is blamed for being near a leak, and nothing says that the cover would have sealed without it.
-- Reading a typed instruction and naming its mistakes, which bolts come first in a circle or a crisscross, and the words of an audit and its remedy. Audits and remedies are also compared with a separate, slow version.
+- Reading a typed instruction and naming its mistakes, the order of the bolts in a circle or a crisscross, and the words of an audit and its remedy. Audits and remedies are also compared with a separate, slow version.
 - That an audit's address, whole or damaged, never opens as a debrief, and that auditing leaves the bench and the saved leak tests alone.
 - An audit's speed. A script times the slowest, which have ten passes on 660 axles, in the built site. They take about 0.4 seconds on the machine that it was written on.
 - All that the page draws, does and stores, including that each press adds its one step to the record, and that it asks or warns before a fresh part or a reload loses any work. The page tests read back its figures and drawings, and follow whole jobs from the bench to a shared link, beside a separate version of the rules above.
