@@ -2,7 +2,7 @@
 
 A page that shows assemblers why a bolted cover can leak although every wrench clicked.
 
-Choose a cover, inspect its threads, set the wrench, and press the bolts in any order and as many passes as you like. Then run the leak test. The debrief replays the hidden force in every bolt beside a gradual crisscross on the same part, and says what went wrong. **X-ray** shows the forces as you work, and **Coach** talks you through the crisscross, from wherever you've got to. A debrief's address holds its whole record, so it can be sent to someone else.
+Choose a cover, inspect its threads, set the wrench, and press the bolts in any order and as many passes as you like. Then run the leak test. The debrief replays the hidden force in every bolt beside a gradual crisscross on the same part, and says what went wrong. **X-ray** shows the forces as you work, and **Coach** talks you through the crisscross, from wherever you've got to. A debrief's address holds its whole record, so it can be sent to someone else. **Fit a new gasket** starts another try on the same part.
 
 **Audit an instruction** is for a quality engineer. It tries a supplier's written instruction on every part that the bench can deal, says whether it's safe, and offers the least change that would make it so.
 
@@ -44,9 +44,20 @@ For example, on a clean gearbox, pull bolt 2 and then bolt 1 at 8 N·m. Bolt 1 h
 
 The crisscross isn't the only sequence that seals. Circles do too if they rise slowly enough, and the more bolts there are, the slower that is. With clean threads, start at some setting, add that much on each circle until you reach 24 N·m, and then go round three more times. That seals the water pump for a rise of 4 to 10 N·m, the gearbox for 4 to 8 and the rear axle for 4 or 5, and not for any larger one.
 
+## A new gasket
+
+**Fit a new gasket** acts on the cover that's on the bench. It's off until a bolt has been pulled on the present gasket, and then stays on even if that bolt is backed out. The old gasket needn't be damaged, and there's no limit on new ones.
+
+- The new gasket is unharmed, and every bolt is finger tight, with no force and no click tag.
+- No thread is cleaned or dirtied, and just those that were inspected still count as inspected.
+- It's a new try, with a record of its own and 0 clicks. That record starts with the inspecting and brushing that's been done, in order and without repeats, and has none of the old pulls.
+- The wrench's setting, Coach, X-ray, the other covers and the saved leak tests stay as they are.
+
+The old pulls would be lost if their record isn't among the saved leak tests, so it then asks first, as a fresh part does. A try whose record is the very same as an earlier one's shares its saved leak test.
+
 ## The coach and the debrief
 
-On an unharmed gasket, the coach goes through the whole crisscross. On a harmed one, it calls for the leak test as soon as the cover would pass. Until then it coaches on if a *fresh crisscross* would seal the cover, and otherwise says to scrap it. A fresh crisscross has every bolt backed out and brushed, and then all five passes. A cover that it would scrap can sometimes still be sealed above the work order's torque.
+On an unharmed gasket, the coach goes through the whole crisscross. On a harmed one, it calls for the leak test as soon as the cover would pass. Until then it coaches on if a *fresh crisscross* would seal the cover, and otherwise says to fit a new gasket. A fresh crisscross has every bolt backed out and brushed, and then all five passes. A gasket that it would scrap can sometimes still be sealed above the work order's torque. On a new gasket it asks only for the inspecting and brushing that's still to do, and then starts the crisscross from its first pull.
 
 Every debrief opens by saying where the weakest spot is. On a tie that's the first, going round by rising numbers from the spot under bolt 1.
 
