@@ -1,5 +1,5 @@
 // A cover together with the record of everything that's been done to it.
-import ./joint { Joint, Step }
+import ./joint { Bolt, Joint, Step }
 import ./parts { Part }
 
 pub type Assembly {
@@ -44,6 +44,32 @@ pub fn from_record(part: Part, steps: [Step]) -> Assembly? {
   }
 
   assembly
+}
+
+// A new try on the same part. Its record starts with the work that's been done on the threads, so
+// it replays from a fresh part as any other does.
+pub fn Assembly.with_new_gasket(self) -> Assembly {
+  claim result.part == @part and result.click_count() == 0
+
+  // Whatever was done before, the gasket is unharmed and every bolt is finger tight.
+  claim every damage in result.joint.damage { damage.pinched == 0 and damage.crushed == 0 }
+  claim every bolt in result.joint.bolts {
+    bolt.force == 0 and bolt.clicked_at == 0 and bolt.wound == 0
+  }
+
+  // No thread is cleaned or dirtied, and no inspection is gained or lost.
+  claim every i, bolt in @joint.bolts { has_same_thread(result.joint.bolts[i], bolt) }
+
+  var renewed = Assembly(@part)
+  for step in @steps {
+    if step.act is not :pull(_) and not renewed.steps.has(step) { renewed.perform(step) }
+  }
+
+  renewed
+}
+
+spec fn has_same_thread(a: Bolt, b: Bolt) -> Bool {
+  a.thread == b.thread and a.is_inspected == b.is_inspected
 }
 
 // Replays the record on a fresh part. The result has the joint before any step, and then after

@@ -7,17 +7,18 @@ pub data Sheet { threads: List<Thread>, forces: List<Int>, losses: List<Int> }
 pub fn work_out(part: Part, steps: [Step]) -> Sheet {
   zeros = List.filled(part.threads.size, 0)
   var sheet = Sheet { threads: part.threads, forces: zeros, losses: zeros }
-  for step in steps {
-    if step.act is :pull(torque) {
-      sheet.pull(step.bolt, torque)
-    } else {
-      sheet.forces[step.bolt] = 0
-    }
-
-    if step.act == :brush { sheet.threads[step.bolt] = :clean }
-  }
-
+  for step in steps { sheet.perform(step) }
   sheet
+}
+
+pub fn Sheet.perform(edit self, step: Step) {
+  if step.act is :pull(torque) { @pull(step.bolt, torque) } else { @forces[step.bolt] = 0 }
+  if step.act == :brush { @threads[step.bolt] = :clean }
+}
+
+pub fn Sheet.fit_new_gasket(edit self) {
+  @forces.fill(0)
+  @losses.fill(0)
 }
 
 fn Sheet.pull(edit self, bolt: Int, torque: Int) {
