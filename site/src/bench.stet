@@ -86,6 +86,18 @@ pub fn take_fresh_part(wanted: Cover) -> Bool {
   true
 }
 
+// The old gasket's pulls go with it, so this too asks first if they aren't in the logbook.
+pub fn fit_new_gasket() {
+  current = copy @job
+  if not logbook.has_stored(current) {
+    detail = "This try isn't in a saved leak test, so its pulls will be lost."
+    if not await dialog.confirm("Fit a new gasket?", detail: detail, accept: "Fit it") { return }
+  }
+
+  @jobs[Int(current.part.cover)] = current.with_new_gasket()
+  job_changed()
+}
+
 // The wrench's scale stops at both ends.
 pub fn set_torque(wanted: Int) {
   @torque = wanted.clamp(parts.lowest_torque, parts.highest_torque)

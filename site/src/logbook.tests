@@ -1,14 +1,8 @@
 import json
-import test_tabs { BrowserTab, css, open_tab, wait }
-import ./page_helpers { open_bench, pull_bolts, written_passes }
+import test_tabs { BrowserTab, css, open_tab }
+import ./page_helpers { open_bench, pull_bolts, test_and_return, written_passes }
 
 with test_tabs
-
-fn test_and_return(tab: BrowserTab) {
-  tab.click("Run the leak test")
-  wait(3s)
-  tab.click("Back to the bench")
-}
 
 fn cells(tab: BrowserTab) -> List<Text> { tab.texts(css(".logbook tbody td")) }
 

@@ -1,5 +1,5 @@
 // Steps and questions that the page tests share.
-import test_tabs { BrowserTab, css, open_tab }
+import test_tabs { BrowserTab, css, open_tab, wait }
 import ./parts { Cover }
 import ./record_text
 
@@ -18,6 +18,12 @@ pub fn open_bench(record: Str) -> BrowserTab {
 
 pub fn pull_bolts(tab: BrowserTab, numbers: [Int]) {
   for number in numbers { tab.click("Pull bolt {number}") }
+}
+
+pub fn test_and_return(tab: BrowserTab) {
+  tab.click("Run the leak test")
+  wait(3s)
+  tab.click("Back to the bench")
 }
 
 pub fn commentary(tab: BrowserTab) -> Text { tab.texts(css(".commentary")).join("") }

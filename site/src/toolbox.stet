@@ -19,6 +19,14 @@ pub view Toolbox() {
     <Record/>
     <Testing/>
     <div class="elsewhere">
+      <button
+        class="ghost"
+        disabled={bench.job.click_count() == 0}
+        on.click={await bench.fit_new_gasket()}
+      >
+        <Icon name={icons.circle_dashed}/>
+        "Fit a new gasket"
+      </button>
       <button class="ghost" on.click={_ = await bench.take_fresh_part(bench.cover)}>
         <Icon name={icons.rotate_ccw}/>
         "Take a fresh part"
