@@ -99,7 +99,7 @@ fn latest_tight_bolt(job: Assembly) -> Position {
 
 pub fn Advice.words(self) -> Text {
   match self {
-    :scrap => "This gasket is damaged, and the crisscross won't seal it. Take a fresh part."
+    :scrap => "This gasket is damaged, and the crisscross won't seal it. Fit a new gasket."
     :inspect(position) => "Inspect every thread first. You haven't seen bolt {position + 1}."
     :brush(position) => "Bolt {position + 1} is dirty. Inspect it again, and brush it."
     :back_out(position) =>

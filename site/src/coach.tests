@@ -1,8 +1,8 @@
-import test_tabs { BrowserTab, css, wait }
+import test_tabs { css, wait }
 import ./by_hand
 import ./gasket { Damage }
 import ./helpers { any_job, assembled, brush, clean_part, inspect, passes, pull }
-import ./page_helpers { open_bench, written_passes }
+import ./page_helpers { advice_on, open_bench, written_passes }
 import ./parts { Cover, Thread }
 import ./seal
 
@@ -156,15 +156,32 @@ fn words_after(steps: [Step]) -> Text {
 test "a pull out of turn doesn't count, and backing a bolt out starts the passes over" {
   expect words_after([pull(1, 8), pull(5, 8)]) == "Pass 1 of 5, to seat the gasket. Pull bolt 4."
   expect words_after([pull(1, 8), pull(4, 8), inspect(4)]).ends_with("Pull bolt 1.")
-  expect words_after([pull(1, 24)]).ends_with("Take a fresh part.")
+  expect words_after([pull(1, 24)]).ends_with("Fit a new gasket.")
 }
 
 test "the coach says of a scrapped cover only that the crisscross won't seal it" {
   expect words_after([pull(1, 24)])
-    == "This gasket is damaged, and the crisscross won't seal it. Take a fresh part."
+    == "This gasket is damaged, and the crisscross won't seal it. Fit a new gasket."
 }
 
-fn advice_on(tab: BrowserTab) -> Text { tab.texts(css(".advice")).join("") }
+test "on a new gasket, the coach asks for just the thread work that's left, and then every pull" (
+  cover: Cover,
+  threads: List<Thread>,
+  steps: List<Step>,
+) {
+  spoiled = any_job(cover, threads, steps)
+  var job = spoiled.with_new_gasket()
+  var wanted = copy job.steps
+  for i, thread in spoiled.part.threads {
+    if spoiled.steps.has(brush(i + 1)) { continue }
+    if not spoiled.steps.has(inspect(i + 1)) { wanted.push(inspect(i + 1)) }
+    if thread != :clean { wanted.push(brush(i + 1)) }
+  }
+
+  wanted.extend(passes(crisscross.order(cover).map(position => position + 1), [8, 16, 24, 24, 24]))
+  expect obey(edit job) == :test and job.steps == wanted
+  expect by_hand.work_out(job.part, job.steps).seals()
+}
 
 test "the coach points at a bolt only once the wrench is set for it" with test_tabs {
   tab = open_bench("pump.cccccg.i1-i2-i3-i4-i5")

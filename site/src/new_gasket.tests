@@ -1,7 +1,7 @@
 // Fitting a new gasket, as the learner sees it.
 import test_tabs { BrowserTab, css, wait }
 import ./assembly { Assembly }
-import ./page_helpers { commentary, open_bench, pull_bolts, test_and_return }
+import ./page_helpers { advice_on, commentary, open_bench, pull_bolts, test_and_return }
 import ./parts { Cover }
 import ./record_text
 import ./seal
@@ -79,6 +79,32 @@ test "a second try is tested on its own pulls, and the first is still in the log
   tab.click(css(".logbook tbody tr:nth-child(2) a"))
   expect tab.is_visible("After 8 clicks, the gearbox cover leaks")
   expect tab.has_text(css(".debrief"), "Its weakest spot had 0.0 kN, under bolt 1.")
+}
+
+test "the coach calls for a new gasket, and then leads the same part to a seal" {
+  tab = open_spoiled_gearbox()
+  tab.click("Coach")
+  expect advice_on(tab)
+    == "This gasket is damaged, and the crisscross won't seal it. Fit a new gasket."
+  tab.click(fit)
+  expect advice_on(tab) == "Inspect every thread first. You haven't seen bolt 1."
+  for _ in 0..8 {
+    tab.click("Inspect the threads")
+    if advice_on(tab).ends_with("and brush it.") { tab.click("Brush it") }
+    tab.click("Done")
+  }
+
+  for setting in [8, 16, 24, 24, 24] {
+    tab.click("{setting} N·m")
+    for _ in 0..8 { tab.click(css(".bolt.next")) }
+  }
+
+  expect advice_on(tab) == "That's every pass. Run the leak test."
+  test_and_return(tab)
+  tab.click(css(".logbook tbody tr:nth-child(1) a"))
+  expect tab.is_visible("After 40 clicks, the gearbox cover is sealed")
+  expect tab.has_text(css(".debrief"), "Its weakest spot had 13.8 kN, between bolts 1 and 2.")
+  expect seal.weakest_force(saved_job(tab, :gearbox).joint) == 13_866
 }
 
 test "a new gasket leaves the wrench, the X-ray and the other covers as they were" {

@@ -28,6 +28,8 @@ pub fn test_and_return(tab: BrowserTab) {
 
 pub fn commentary(tab: BrowserTab) -> Text { tab.texts(css(".commentary")).join("") }
 
+pub fn advice_on(tab: BrowserTab) -> Text { tab.texts(css(".advice")).join("") }
+
 // The steps for one pass through the bolts at each torque, as they're written in a record.
 pub fn written_passes(numbers: [Int], torques: [Int]) -> Text {
   torques.flat_map(torque => numbers.map(number => "{number}x{torque}")).join("-")
