@@ -27,7 +27,8 @@ pub view Help(on.close) {
       <li>
         <strong>"A gasket doesn't heal. "</strong>
         "Loading one side tips the cover and pinches it, so keep the bubble near the middle. "
-        "Too much torque crushes it."
+        "Too much torque crushes it. “Fit a new gasket” starts a new try on the same part, with "
+        "every bolt finger tight and every thread as you left it."
       </li>
       <li>
         <strong>"The weakest spot decides. "</strong>

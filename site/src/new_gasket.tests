@@ -191,6 +191,12 @@ test "the keys still work once the button has turned itself off" {
   expect tab.texts(css(".steps li")) == ["4 at 24"]
 }
 
+test "the help mentions the button" {
+  tab = open_bench("pump.cccccc.")
+  tab.click("How it works")
+  expect tab.has_text(css(".help"), "“{fit}” starts a new try on the same part")
+}
+
 test "the button fits a phone, and shows with the leak test's on a laptop without scrolling" {
   tab = open_bench("axle.cccccccccccc.1x24")
   if each(false, true) { tab.click("Coach") }
