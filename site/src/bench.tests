@@ -74,6 +74,15 @@ test "after any session, work is scrapped unasked only if it can still be replay
   expect tab.is_visible("Scrap it") != is_safe
 }
 
+test "a new gasket asks if the logbook couldn't save the test, and warns if it isn't saved itself" {
+  tab = open_bench("pump.cccccc.1x8")
+  tab.set_storage_full(true)
+  carry_out(tab, :leak_test)
+  tab.click("Fit a new gasket")
+  tab.click("Fit it")
+  expect tab.is_visible("0 clicks") and tab.count(css(".record .alert")) == 1
+}
+
 test "pulls that the browser won't save come with a warning, until they're saved" {
   tab = open_bench("pump.cccccc.1x8")
   tab.set_storage_full(true)

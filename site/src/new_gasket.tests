@@ -167,6 +167,15 @@ test "the work on the threads lasts through gasket after gasket, and a reload" {
   expect tab.count(css(".logbook a")) == 1
 }
 
+test "a job of a thousand steps gets a new gasket, and keeps its work on the threads" {
+  set_time_limit(2m)
+  steps = List.filled_by(500, i => "{i % 12 + 1}x40-b{i % 3 + 1}")
+  tab = open_bench("axle.cgccrcccgccc.{steps.join("-")}")
+  tab.click(fit)
+  tab.click("Fit it")
+  expect tab.texts(css(".steps li")) == ["brushed 1", "brushed 2", "brushed 3"]
+}
+
 test "a new gasket asks before it loses pulls that aren't in a saved leak test" {
   tab = open_bench("pump.cccccc.i1-1x8")
   test_and_return(tab)
