@@ -1,6 +1,6 @@
 // A cover together with the record of everything that's been done to it.
 import ./joint { Bolt, Joint, Step }
-import ./parts { Part }
+import ./parts { Part, Thread }
 
 pub type Assembly {
   pub readonly part: Part,
@@ -11,6 +11,12 @@ pub type Assembly {
   claim @joint == outcome(@part, @steps)
   claim @joint.cover == @part.cover
   claim every step in @steps { step.bolt < @part.cover.bolt_count }
+  // A thread's state depends only on whether it's ever been inspected or brushed.
+  claim every i, bolt in @joint.bolts {
+    is_brushed = @steps.has(Step { bolt: i, act: :brush })
+    bolt.thread == (if is_brushed { Thread.clean } else { @part.threads[i] })
+      and bolt.is_inspected == (is_brushed or @steps.has(Step { bolt: i, act: :inspect }))
+  }
 
 // What comes of doing these steps, in order, to a fresh part.
 spec fn outcome(part: Part, steps: [Step]) -> Joint {
@@ -61,7 +67,11 @@ pub fn Assembly.with_new_gasket(self) -> Assembly {
   claim every i, bolt in @joint.bolts { has_same_thread(result.joint.bolts[i], bolt) }
 
   var renewed = Assembly(@part)
-  for step in @steps {
+  for done, step in @steps {
+    invariant every kept: Step {
+      renewed.steps.has(kept) == (kept.act is not :pull(_) and @steps[..done].has(kept))
+    }
+
     if step.act is not :pull(_) and not renewed.steps.has(step) { renewed.perform(step) }
   }
 
