@@ -99,6 +99,7 @@ These are proved, for calls that return. No proof covers a handler or a view, or
 
 - **A bolt's clamping force is never negative.**
 - **The record is complete, and replaying it gives identical forces.** A cover's state is always what its recorded steps make of a fresh part, and a replay passes through each of those states. The debrief's frames show every pull in order, each frame's forces and damage are one step on from the last's, and they end with the job's own forces, damage and threads.
+- **A new gasket has no damage and no force on it, whatever was done before.** The try has no clicks, and is on the same part. Fitting it never cleans or dirties a thread, or changes which count as inspected. Its button, and the order of the steps that it keeps, are only tested.
 - **The seal is judged by force.** A cover passes exactly when every spot on the gasket has 12 kN, and two covers with the same bolt forces and the same damage get the same verdict, whatever their wrenches did. A click that turns nothing changes no force and does no damage.
 - **The model follows the rules above,** from a pull to the verdict, to the newton. That leaves out the paragraph on circles.
 - **Whatever those rules say, the results make sense:**
@@ -109,7 +110,7 @@ These are proved, for calls that return. No proof covers a handler or a view, or
   - A pull at 28 N·m or less never crushes the gasket. One that leaves every bolt as tight as the one across from it never pinches it.
 - **A written record reads back as the same job,** and it's refused if it's cut short anywhere or has one byte changed. That's of the records that this version writes. For older ones, see "What's kept".
 - **The coach does no harm.** No step that it asks for adds damage, and it calls for the leak test only on a cover that will pass. That holds because it tries the rest of the crisscross on a copy each time, and has a bolt backed out if that ends badly.
-- **The coach doesn't scrap a cover that passes, or that the crisscross would save.** It says to scrap a cover exactly when the gasket is harmed, and the cover neither passes now nor would after a fresh crisscross. It says "harmed, but it holds" of just the harmed covers that pass. Working out the fresh crisscross is only tested.
+- **The coach doesn't scrap a gasket that passes, or that the crisscross would save.** It calls for a new gasket exactly when the old one is harmed, and the cover neither passes now nor would after a fresh crisscross. It says "harmed, but it holds" of just the harmed covers that pass. Working out the fresh crisscross is only tested.
 - The weakest spot has the least force, and is the first that does. Putting its place into words is only tested.
 - **A leak is blamed on the faults that are near it.** Each fault that the debrief's checks find at a bolt goes under exactly one heading, by the rules above, and nothing else is listed. "Why it leaks" is never empty for a leak, and for each leaking spot it has a fault at one of that spot's own bolts.
 - **An instruction is approved exactly when following it on the bench seals a clean part and every delivery.** The deliveries are just the parts that have the bench's share of dirty threads, and the bench deals no other.
@@ -120,19 +121,19 @@ These are proved, for calls that return. No proof covers a handler or a view, or
 These are only tested:
 
 - That the crisscross seals every part whose gasket is unharmed, so that none of those needs scrapping, and which circles seal.
-- That obeying the coach always gets to the end, and so seals any cover that it doesn't scrap at once.
+- That obeying the coach always gets to the end, and so seals any cover whose gasket it doesn't scrap at once, and that on a new gasket it asks for just the thread work that's left and then the whole crisscross.
 - That a record is refused if it's damaged in other ways, such as a character that's lost or added, or two steps that are swapped. Its checksum catches accidents, and not a forgery.
 - That the debrief's checks find the right faults, and all of its wording and figures. A fault is blamed for being near a leak, and nothing says that the cover would have sealed without it.
 - Reading a typed instruction and naming its mistakes, the order of the bolts in a circle or a crisscross, and the words of an audit and its remedy. Audits and remedies are also compared with a separate, slow version.
 - That an audit's address, whole or damaged, never opens as a debrief, and that auditing leaves the bench and the saved leak tests alone.
 - An audit's speed. A script times the slowest, which have ten passes on 660 axles, in the built site. They take about 0.4 seconds on the machine that it was written on.
-- All that the page draws, does and stores, including that each press adds its one step to the record, and that it asks or warns before a fresh part or a reload loses any work. The page tests read back its figures and drawings, and follow whole jobs from the bench to a shared link, beside a separate version of the rules above.
+- All that the page draws, does and stores, including that each press adds its one step to the record, and that it asks or warns before a fresh part, a new gasket or a reload loses any work. The page tests read back its figures and drawings, and follow whole jobs from the bench to a shared link, beside a separate version of the rules above.
 
 Nothing checks how the click sounds, or how the animations move.
 
 ## What's kept
 
-Each tab keeps its work in progress through a reload, until it's closed. If the browser won't save it, the bench says so, and the browser asks before the page is left. Taking a fresh part asks first, unless the old one is untouched or its record is among the saved leak tests. A saved job that can't be read gives way to a fresh part.
+Each tab keeps its work in progress through a reload, until it's closed. If the browser won't save it, the bench says so, and the browser asks before the page is left. Taking a fresh part asks first, unless the old one is untouched or its record is among the saved leak tests. So does fitting a new gasket. A saved job that can't be read gives way to a fresh part.
 
 The browser keeps the last twenty leak tests, and whether the sound is muted. If two tabs finish a test within a few milliseconds, one of the two may not be kept. An audit is kept only in its address. Nothing is sent anywhere. A record holds steps and no forces, so a change to the model's numbers changes what old links show.
 
