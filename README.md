@@ -57,7 +57,7 @@ The old pulls would be lost if their record isn't among the saved leak tests, so
 
 ## The coach and the debrief
 
-On an unharmed gasket, the coach goes through the whole crisscross. On a harmed one, it calls for the leak test as soon as the cover would pass. Until then it coaches on if a *fresh crisscross* would seal the cover, and otherwise says to fit a new gasket. A fresh crisscross has every bolt backed out and brushed, and then all five passes. A gasket that it would scrap can sometimes still be sealed above the work order's torque. On a new gasket it asks only for the inspecting and brushing that's still to do, and then starts the crisscross from its first pull.
+On an unharmed gasket, the coach goes through the whole crisscross. On a harmed one, it calls for the leak test as soon as the cover would pass. Until then it coaches on if a *fresh crisscross* would seal the cover, and otherwise says to fit a new gasket. A fresh crisscross has every bolt backed out and brushed, and then all five passes. A gasket that it would scrap can sometimes still be sealed, by finishing the passes without backing any bolt out, by an extra pass, or above the work order's torque. On a new gasket it asks only for the inspecting and brushing that's still to do, and then starts the crisscross from its first pull.
 
 Every debrief opens by saying where the weakest spot is. On a tie that's the first, going round by rising numbers from the spot under bolt 1.
 
@@ -95,13 +95,13 @@ Auditing never changes the work on the bench or the saved leak tests. Any audit 
 
 ## The rules that it keeps
 
-These are proved, for calls that return. No proof covers a handler or a view, or says that a call can't panic.
+These are proved of the answers that the page works out. Showing those answers, putting them into words and saving them are only tested, and no proof says that the page can't stop with an error.
 
 - **A bolt's clamping force is never negative.**
-- **The record is complete, and replaying it gives identical forces.** A cover's state is always what its recorded steps make of a fresh part, and a replay passes through each of those states. The debrief's frames show every pull in order, each frame's forces and damage are one step on from the last's, and they end with the job's own forces, damage and threads.
-- **A new gasket has no damage and no force on it, whatever was done before.** The try has no clicks, and is on the same part. Fitting it never cleans or dirties a thread, or changes which count as inspected. Its button, and the order of the steps that it keeps, are only tested.
+- **The record is complete, and replaying it gives identical forces.** A cover's state is always what its recorded steps make of a fresh part. The debrief's replay has every pull in order, with the forces and damage that it left, and ends with the cover just as it was on the bench.
+- **A new gasket has no damage and no force on it, whatever was done before.** The try has no clicks, and is on the same part. Fitting it never cleans or dirties a thread, or changes which count as inspected. The order of the steps that it keeps is only tested.
 - **The seal is judged by force.** A cover passes exactly when every spot on the gasket has 12 kN, and two covers with the same bolt forces and the same damage get the same verdict, whatever their wrenches did. A click that turns nothing changes no force and does no damage.
-- **The model follows the rules above,** from a pull to the verdict, to the newton. That leaves out the paragraph on circles.
+- **The forces follow the rules under "The model",** from a pull to the verdict, to the newton. That leaves out the paragraph on circles.
 - **Whatever those rules say, the results make sense:**
   - A spot under a bolt never has more than the strongest of the three bolts there, and one between two bolts never has more than their average.
   - More damage or a looser bolt never raises the force at any spot, and no step mends a gasket.
@@ -110,12 +110,12 @@ These are proved, for calls that return. No proof covers a handler or a view, or
   - A pull at 28 N·m or less never crushes the gasket. One that leaves every bolt as tight as the one across from it never pinches it.
 - **A written record reads back as the same job,** and it's refused if it's cut short anywhere or has one byte changed. That's of the records that this version writes. For older ones, see "What's kept".
 - **The coach does no harm.** No step that it asks for adds damage, and it calls for the leak test only on a cover that will pass. That holds because it tries the rest of the crisscross on a copy each time, and has a bolt backed out if that ends badly.
-- **The coach doesn't scrap a gasket that passes, or that the crisscross would save.** It calls for a new gasket exactly when the old one is harmed, and the cover neither passes now nor would after a fresh crisscross. It says "harmed, but it holds" of just the harmed covers that pass. Working out the fresh crisscross is only tested.
-- The weakest spot has the least force, and is the first that does. Putting its place into words is only tested.
+- **The coach calls for a new gasket exactly when the old one is harmed, the cover leaks, and a fresh crisscross wouldn't seal it.** That means starting over with every bolt backed out, so it can scrap a gasket that finishing the passes would have sealed. It says "harmed, but it holds" of just the harmed covers that pass. Working out the fresh crisscross is only tested.
+- **The weakest spot has the least force,** and is the first that does.
 - **A leak is blamed on the faults that are near it.** Each fault that the debrief's checks find at a bolt goes under exactly one heading, by the rules above, and nothing else is listed. "Why it leaks" is never empty for a leak, and for each leaking spot it has a fault at one of that spot's own bolts.
 - **An instruction is approved exactly when following it on the bench seals a clean part and every delivery.** The deliveries are just the parts that have the bench's share of dirty threads, and the bench deals no other.
-- **An audit's figures are the bench's.** Each of its parts is a job whose record is just the instruction's steps, and every pass pulls each bolt once. The counts of leaks, in all and at each spot, are of those jobs, and the worst is the first that has the least force. That each delivery is listed only once, and in the order that settles a tie, is tested for all three covers.
-- **A remedy is offered for just the instructions that aren't approved, and is itself approved.** That holds because each offer is tried on every part first. For the gradual crisscross it's a check on every call, which is tested to pass on all three covers. A mix changes just what it names, no better mix would be approved, and the gradual crisscross is offered only if no mix would be.
+- **An audit's figures are the bench's.** Each part gets just the instruction's steps, and every pass pulls each bolt once. The counts of leaks, in all and at each spot, are right for the deliveries that it lists, and the worst is the first of them that has the least force. That each delivery is listed only once, and in the order that settles a tie, is tested for all three covers.
+- **A remedy is offered for just the instructions that aren't approved, and is itself approved.** It's the least mix of changes that works, and alters nothing else. The gradual crisscross is offered only if no mix works. Each offer is checked on every part before it's made, and that the gradual crisscross passes this check is only tested, on all three covers.
 - **An audit's address reads back as the same instruction.** It's never read as any instruction if it's cut short anywhere, has one byte changed or is without its size and checksum.
 
 These are only tested:
