@@ -70,9 +70,9 @@ def open_browser():
 
 
 class Tab:
-    def __init__(self, browser):
+    def __init__(self, browser, target=None):
         self.browser = browser
-        self.target = browser.call("Target.createTarget", url="about:blank", newWindow=True)["targetId"]
+        self.target = target or browser.call("Target.createTarget", url="about:blank", newWindow=True)["targetId"]
         self.session = browser.call("Target.attachToTarget", targetId=self.target, flatten=True)["sessionId"]
         self.call("Page.enable")
         self.call("Emulation.setDeviceMetricsOverride", width=1280, height=900, deviceScaleFactor=1, mobile=False)
@@ -103,7 +103,7 @@ class Tab:
             for (const name of ["pageshow", "popstate"]) addEventListener(name, () => hasLeft = false)""")
         self.call(method, **params)
         self.wait_for("""!window.hasLeft && document.readyState == "complete"
-            && (location.hostname == "localhost" || !!document.querySelector("main"))""")
+            && (location.pathname == "/icon.svg" || !!document.querySelector("main"))""")
         self.settle()
 
     def visit(self, address):
@@ -111,6 +111,14 @@ class Tab:
 
     def visit_another_site(self):
         self.move("Page.navigate", url=f"http://localhost:{self.browser.port}/icon.svg")
+
+    def open_copy(self):
+        """Opens the page in a tab that starts with a copy of this one's storage, as a duplicate does."""
+        self.run(f"void open('http://127.0.0.1:{self.browser.port}/', '', 'popup')")
+        targets = self.browser.call("Target.getTargets")["targetInfos"]
+        copy = Tab(self.browser, next(it["targetId"] for it in targets if it.get("openerId") == self.target))
+        copy.wait_for("!!document.querySelector('main')")
+        return copy
 
     def reload(self):
         self.move("Page.reload")

@@ -3,7 +3,7 @@
 
 The page tests' browser loads the page again at each Back. Chromium brings it back as it was left.
 """
-import sys
+import random, sys
 
 sys.dont_write_bytecode = True
 from chromium import Tab, open_browser, wrapped
@@ -74,9 +74,59 @@ def back_and_forward_past_a_shared_link(browser):
     expect(bench(tab), (GEARBOX, at_24(1, 5, 3, 7, 2)))
 
 
+def any_walk_through_the_history(browser):
+    for seed in range(9):
+        tab = Tab(browser)
+        # Another page of the same site keeps Chromium's process alive, with what it has cached.
+        if seed % 3 == 1:
+            tab.visit("/icon.svg")
+        tab.visit("/")
+        if seed % 3 == 2:
+            tab.open_copy()
+        try:
+            walk(tab, random.Random(seed))
+        except AssertionError as error:
+            raise AssertionError(f"with seed {seed}, {error}")
+        tab.close()
+
+
+def walk(tab, rng):
+    """However the tab moves, there's just one bench, which has all that's been done."""
+    cover, torque, records = GEARBOX, 24, {cover: [] for cover in COVERS}
+    visit_again(tab)
+    for number in range(12):
+        for deed in rng.sample(["pull", "pull", "cover", "torque"], rng.randrange(3)):
+            if deed == "pull":
+                pull(tab, bolt := rng.randint(1, 6))
+                records[cover].append(f"{bolt} at {torque}")
+            elif deed == "cover":
+                tab.click(cover := rng.choice(COVERS))
+            else:
+                tab.click(f"{(torque := rng.choice([8, 16, 24]))} N·m")
+
+        history = tab.call("Page.getNavigationHistory")
+        others = [
+            index - history["currentIndex"]
+            for index, entry in enumerate(history["entries"])
+            if entry["url"].startswith("http") and "icon" not in entry["url"] and index != history["currentIndex"]
+        ]
+        move = rng.choice(["again", "link", "reload"] + ["go"] * 5)
+        if move == "again":
+            visit_again(tab)
+        elif move == "link":
+            tab.visit(f"/?visit={number}")
+        elif move == "reload":
+            tab.reload()
+        else:
+            tab.go(rng.choice(others))
+        expect((bench(tab), tab.texts("output")), ((cover, records[cover]), [f"{torque} N·m"]))
+    expect({cover: record_of(tab, cover) for cover in COVERS}, records)
+
+
 CHECKS = [
     back_from_a_later_visit,
     back_and_forward_past_a_shared_link,
+    any_walk_through_the_history,
 ]
 
 is_good = True
