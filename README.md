@@ -127,13 +127,16 @@ These are only tested:
 - Reading a typed instruction and naming its mistakes, the order of the bolts in a circle or a crisscross, and the words of an audit and its remedy. Audits and remedies are also compared with a separate, slow version.
 - That an audit's address, whole or damaged, never opens as a debrief, and that auditing leaves the bench and the saved leak tests alone.
 - An audit's speed. A script times the slowest, which have ten passes on 660 axles, in the built site. They take about 0.4 seconds on the machine that it was written on.
+- That moving through a tab's history loses no saved work. A script takes random walks through it in Chromium, which brings a page back just as it was left.
 - All that the page draws, does and stores, including that each press adds its one step to the record, and that it asks or warns before a fresh part, a new gasket or a reload loses any work. The page tests read back its figures and drawings, and follow whole jobs from the bench to a shared link, beside a separate version of the rules above.
 
 Nothing checks how the click sounds, or how the animations move.
 
 ## What's kept
 
-Each tab keeps its work in progress through a reload, until it's closed. If the browser won't save it, the bench says so, and the browser asks before the page is left. Taking a fresh part asks first, unless the old one is untouched or its record is among the saved leak tests. So does fitting a new gasket. A saved job that can't be read gives way to a fresh part.
+Each tab keeps its work in progress until it's closed, through a reload and through its history. Whichever visit Back or Forward returns to, the bench has the tab's latest work on every cover, with the cover and wrench setting last chosen. If another visit has changed any of that, a question, an inspection or a leak test that was left open is closed. A duplicate of a tab starts with its work, and then keeps its own.
+
+If the browser won't save the work, the bench says so, and the browser asks before the page is left. Taking a fresh part asks first, unless the old one is untouched or its record is among the saved leak tests. So does fitting a new gasket. A saved job that can't be read gives way to a fresh part.
 
 The browser keeps the last twenty leak tests, and whether the sound is muted. If two tabs finish a test within a few milliseconds, one of the two may not be kept. An audit is kept only in its address. Nothing is sent anywhere. A record holds steps and no forces, so a change to the model's numbers changes what old links show.
 
@@ -144,6 +147,7 @@ A record starts with its own size and checksum. The page's first version wrote n
 - **A pull answers for a lean that was already there.** Backing bolts 3, 4 and 5 out of a finished pump does no harm, but touching up bolt 1 by 289 N then pinches the gasket by 13.8 kN. The rule stays, so that shared links keep their verdicts.
 - **A link with no checksum still opens,** under its warning. If it's been cut between two steps, a sealed cover can be shown to leak.
 - **Untested work ends with its tab,** and closing the tab doesn't ask first. A classroom's browser is shared, so the next learner would otherwise find it.
+- **A tab that's worked in after a reload or a second visit keeps a spare of its work in local storage,** since Chromium can give an earlier visit an old copy of the tab's own storage. The page never shows it in a new tab, and clears it away on the first visit after it's a day old. Back can still find old work if that storage is full, or the spare has been cleared away. If a tab is duplicated while it's on another site, the second of the two to come back starts from the first one's work.
 
 ## The code
 
@@ -156,7 +160,7 @@ It's all in site/src.
 | crisscross, coach, playback, findings | The model sequence, and what the coach and the debrief say |
 | instruction, deliveries, audit, remedy | The audit's rules |
 | draft, instruction_text | An instruction as it's typed, and as it's written in an address |
-| bench, keys, sound, logbook, way_back | The state |
+| bench, tab_storage, keys, sound, logbook, way_back | The state |
 | stage, toolbox, inspector, leak_test | The bench's views |
 | debrief, comparison, lessons | The debrief's views |
 | audit_screen, instruction_form, audit_results, leak_map | The audit's views |

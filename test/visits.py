@@ -74,8 +74,68 @@ def back_and_forward_past_a_shared_link(browser):
     expect(bench(tab), (GEARBOX, at_24(1, 5, 3, 7, 2)))
 
 
+def other_tabs_keep_their_own_work(browser):
+    tab = first_visit(browser)
+    visit_again(tab)
+    tab.visit("/?later")
+    tab.go(-1)
+    copy, unrelated = tab.open_copy(), first_visit(browser)
+    for each, bolt in [(tab, 5), (copy, 2), (copy, 6), (unrelated, 8)]:
+        pull(each, bolt)
+        visit_again(each)
+    tab.go(-4)
+    copy.go(-2)
+    unrelated.reload()
+    expect([bench(each)[1] for each in (tab, copy, unrelated)], [at_24(1, 5), at_24(1, 2, 6), at_24(1, 8)])
+
+
+def a_dialog_about_older_work_is_closed(browser):
+    for presses in [
+        ["Fit a new gasket"],
+        ["Take a fresh part"],
+        ["How it works", "Watch a typical cover fail", "Try it with the coach"],
+        ["Run the leak test"],
+        ["Inspect the threads", "8"],
+    ]:
+        tab = first_visit(browser)
+        for label in presses:
+            tab.click(label)
+        tab.visit("/?later")
+        tab.click(PUMP)
+        pull(tab, 2)
+        tab.go(-1)
+        expect(tab.texts("dialog[open], [role=alert]:not(:empty)"), [])
+        if "Try it with the coach" in presses:
+            tab.click("Back to the bench")
+        expect(bench(tab), (PUMP, at_24(2)))
+        tab.click("Fit a new gasket")
+        tab.click("Fit it")
+        expect(bench(tab), (PUMP, []))
+        expect(record_of(tab, GEARBOX)[0], "1 at 24")
+
+
+def work_that_was_not_saved_stays_with_its_warning(browser):
+    for later_pulls in [[], [2]]:
+        tab = first_visit(browser)
+        tab.run("""const save = Storage.prototype.setItem
+            Storage.prototype.setItem = function (key, value) {
+                if (key == "gearbox") throw new DOMException("", "QuotaExceededError")
+                save.call(this, key, value)
+            }""")
+        pull(tab, 5)
+        browser.questions.clear()
+        visit_again(tab)
+        expect(browser.questions, ["beforeunload"])
+        tab.click(PUMP)
+        pull(tab, *later_pulls)
+        tab.go(-2)
+        expect(len(tab.texts(".record .alert")), 1)
+        expect((bench(tab), record_of(tab, GEARBOX)), ((PUMP, at_24(*later_pulls)), at_24(1, 5)))
+
+
 def any_walk_through_the_history(browser):
-    for seed in range(9):
+    # In walk 100, a visit appears before the one that it replaces has heard that it's left.
+    for seed in [*range(9), 100]:
         tab = Tab(browser)
         # Another page of the same site keeps Chromium's process alive, with what it has cached.
         if seed % 3 == 1:
@@ -126,6 +186,9 @@ def walk(tab, rng):
 CHECKS = [
     back_from_a_later_visit,
     back_and_forward_past_a_shared_link,
+    other_tabs_keep_their_own_work,
+    a_dialog_about_older_work_is_closed,
+    work_that_was_not_saved_stays_with_its_warning,
     any_walk_through_the_history,
 ]
 

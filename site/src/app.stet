@@ -28,7 +28,7 @@ view Page() {
   <div class="page dark" on.keydown={if @record.is_empty() { keys.press(event) }}>
     <Masthead/>
     if @record.is_empty() {
-      <Bench/>
+      <Bench key={bench.catch_up_count}/>
     } else if record_text.read(@record) is some(job) {
       <Debrief key={@record} job={job} is_known_whole={record_text.is_known_whole(@record)}/>
     } else if instruction_text.read(@record) is some(addressed) {

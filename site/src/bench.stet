@@ -1,4 +1,4 @@
-// What's on the bench. Each cover has a job of its own, which this tab keeps through a reload.
+// What's on the bench. Each cover has a job of its own, which all of this tab's visits share.
 import router
 import widgets/dialog
 import ./assembly { Assembly }
@@ -8,6 +8,7 @@ import ./logbook
 import ./parts { Cover, Position, Torque }
 import ./record_text
 import ./sound
+import ./tab_storage
 
 // The latest pull, for as long as it's the last thing that was done.
 pub data Swing {
@@ -20,20 +21,30 @@ pub data Swing {
 }
 
 var jobs: List<Assembly> = Cover.all.map(restored_job)
-pub var cover = Cover.from_name(Storage.get(:tab, "cover") else "") else Cover.gearbox
-pub var torque: Torque = Torque.of(saved_number("torque")) else parts.specified_torque
+pub var cover = restored_cover()
+pub var torque: Torque = restored_torque()
 pub var swing: Swing? = none
 pub var shows_forces = false
 pub var is_coached = false
 pub var is_saved = true
 
+// How many times the bench has taken up what another visit saved. A dialog that was open is about
+// the work as it was before, so it closes when this changes.
+pub var catch_up_count = 0
+
 pub live job = @jobs[Int(@cover)]
 pub live advice: coach.Advice? = if @is_coached { coach.advise(@job, @torque) } else { none }
 
-fn saved_number(key: Str) -> Int { (Storage.get(:tab, key) else "").to_int() else 0 }
+fn restored_cover() -> Cover {
+  Cover.from_name(tab_storage.get("cover") else "") else :gearbox
+}
+
+fn restored_torque() -> Torque {
+  Torque.of((tab_storage.get("torque") else "").to_int() else 0) else parts.specified_torque
+}
 
 fn restored_job(wanted: Cover) -> Assembly {
-  saved = record_text.read(Storage.get(:tab, wanted.name) else "")
+  saved = record_text.read(tab_storage.get(wanted.name) else "")
   if saved is some(found) and found.part.cover == wanted { found } else { fresh_job(wanted) }
 }
 
@@ -42,15 +53,52 @@ fn fresh_job(wanted: Cover) -> Assembly {
 }
 
 // A setting is soon put back, so it doesn't matter if the browser refuses it.
-fn remember_setting(key: Str, value: Str) { _ = Storage.set(:tab, key, value) }
+fn remember_setting(key: Str, value: Str) { _ = tab_storage.set(key, value) }
 
 // Every job is saved, since the browser may have refused another cover's earlier.
 fn job_changed() {
   @swing = none
   @is_saved = true
   for job in @jobs {
-    if not Storage.set(:tab, job.part.cover.name, record_text.write(job)) { @is_saved = false }
+    if not tab_storage.set(job.part.cover.name, record_text.write(job)) { @is_saved = false }
   }
+}
+
+// Back and Forward can bring the page back just as it was left, after another visit has worked on.
+task follow_the_other_visits {
+  tab_storage.start()
+  loop {
+    catch_up(tab_storage.arrive())
+    await Window.wait_for(["pagehide"])
+    tab_storage.leave()
+    await Window.wait_for(["pageshow"])
+  }
+}
+
+// It takes only what has changed, since this visit may have work that the browser wouldn't save.
+fn catch_up(changed: [Text]) {
+  if changed.is_empty() { return }
+  if changed.has("cover") { @cover = restored_cover() }
+  if changed.has("torque") { @torque = restored_torque() }
+  for each in Cover.all {
+    if changed.has(each.name) { @jobs[Int(each)] = restored_job(each) }
+  }
+
+  @swing = none
+  @catch_up_count += 1
+  if not @is_saved { job_changed() }
+}
+
+// A yes to losing some work isn't a yes to losing what another visit has done since.
+fn confirm_loss(question: Str, detail: Str, accept: Str) -> Bool {
+  asked_at = @catch_up_count
+  await race(
+    () => await dialog.confirm(question, detail: detail, accept: accept),
+    () => {
+      await until @catch_up_count != asked_at
+      false
+    },
+  )
 }
 
 task guard_unsaved_work {
@@ -76,9 +124,7 @@ pub fn take_fresh_part(wanted: Cover) -> Bool {
   current = copy @jobs[Int(wanted)]
   if not current.steps.is_empty() and not logbook.has_stored(current) {
     detail = "Your work on the {wanted.title.lower_ascii()} cover isn't in a saved leak test."
-    if not await dialog.confirm("Take a fresh part?", detail: detail, accept: "Scrap it") {
-      return false
-    }
+    if not await confirm_loss("Take a fresh part?", detail, "Scrap it") { return false }
   }
 
   @jobs[Int(wanted)] = fresh_job(wanted)
@@ -91,7 +137,7 @@ pub fn fit_new_gasket() {
   current = copy @job
   if not logbook.has_stored(current) {
     detail = "This try isn't in a saved leak test, so its pulls will be lost."
-    if not await dialog.confirm("Fit a new gasket?", detail: detail, accept: "Fit it") { return }
+    if not await confirm_loss("Fit a new gasket?", detail, "Fit it") { return }
   }
 
   @jobs[Int(current.part.cover)] = current.with_new_gasket()
