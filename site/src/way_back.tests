@@ -1,5 +1,8 @@
 // A button that names a screen leads to that screen.
+import random
 import test_tabs { BrowserTab, css, wait }
+import ./instruction
+import ./instruction_text
 import ./page_helpers { entered, open_bench }
 
 with test_tabs
@@ -37,4 +40,83 @@ test "after trying the coach and going Back, a debrief's button leads to the ben
   tab.back()
   tab.click("Back to the bench")
   expect is_at_the_bench(tab)
+}
+
+type Move =
+  | back
+  | forward
+  | reload
+  | paste_debrief
+  | paste_audit
+  | typical
+  | onward
+  | edit_or_return
+
+// `behind` and `ahead` are how many entries the history is sure to have on each side. `opener` is
+// the audit that last opened a debrief, with any edits that it's had since.
+data Walk { behind: Int = 0, ahead: Int = 0, opener: Text = "" }
+
+fn is_at_an_audit(tab: BrowserTab) -> Bool { tab.count(css(".audit")) == 1 }
+
+fn Walk.make(edit self, tab: BrowserTab, move: Move) {
+  from = tab.address()
+  match move {
+    :back | :forward => return @travel(tab, if move == :back { -1 } else { 1 })
+    :reload => return tab.reload()
+    :edit_or_return => return @edit_or_return(tab)
+    :paste_debrief => tab.visit("/#pump.cccccc.1x24")
+    :paste_audit => tab.visit("/#{instruction_text.write(instruction.by_the_book(:pump))}")
+    :typical => press_each(tab, ["How it works", "Watch a typical cover fail"])
+    :onward => if is_at_the_bench(tab) {
+      tab.click("Audit an instruction")
+      expect is_at_an_audit(tab)
+    } else if is_at_an_audit(tab) {
+      @opener = entered(tab)
+      tab.click("Debrief the clean part")
+      expect tab.is_visible("Back to the audit")
+    } else {
+      tab.click("Try it with the coach")
+      expect is_at_the_bench(tab)
+    }
+  }
+
+  @behind += Int(tab.address() != from)
+  @ahead = 0
+}
+
+fn Walk.travel(edit self, tab: BrowserTab, step: Int) {
+  if @behind + step < 0 or @ahead - step < 0 { return }
+  if step < 0 { tab.back() } else { tab.forward() }
+  @behind += step
+  @ahead -= step
+}
+
+fn Walk.edit_or_return(edit self, tab: BrowserTab) {
+  if is_at_the_bench(tab) { return }
+  if is_at_an_audit(tab) {
+    was_the_opener = entered(tab) == @opener
+    tab.click("Brush dirty threads first")
+    if was_the_opener { @opener = entered(tab) }
+    return
+  }
+
+  if tab.is_visible("Back to the audit") {
+    tab.click("Back to the audit")
+    expect is_at_an_audit(tab) and entered(tab) == @opener
+  } else {
+    tab.click("Back to the bench")
+    expect is_at_the_bench(tab)
+  }
+
+  @behind = max(0, @behind - 1)
+  @ahead = 0
+}
+
+test "after any walk through the screens and the history, each button goes where it says" {
+  set_time_limit(3m)
+  var rng = random.new(each(0..12))
+  tab = open_bench("pump.gccccc.")
+  moves = Move.all[..] + [Move.back, :back, :onward, :onward, :edit_or_return]
+  var walk = Walk {}
+  for _ in 0..40 { walk.make(tab, moves[rng.below(moves.size)]) }
 }
