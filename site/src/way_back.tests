@@ -42,6 +42,68 @@ test "after trying the coach and going Back, a debrief's button leads to the ben
   expect is_at_the_bench(tab)
 }
 
+test "a debrief's button leads to the bench after a link to that same debrief" {
+  tab = open_bench("gearbox.ccgcccrc.")
+  for _ in 0..2 {
+    press_each(tab, ["How it works", "Watch a typical cover fail"])
+  }
+
+  tab.click("Back to the bench")
+  expect is_at_the_bench(tab)
+}
+
+test "a debrief that was just opened is closed by going Back, so Forward opens it again" {
+  tab = open_bench("pump.gccccc.")
+  press_each(
+    tab,
+    each(
+      ["How it works", "Watch a typical cover fail", "Back to the bench"],
+      ["Audit an instruction", "Debrief the clean part", "Back to the audit"],
+    ),
+  )
+  tab.forward()
+  expect tab.count(css(".debrief")) == 1
+}
+
+test "the audit is still offered after Back or Forward, and has the debrief's own instruction" {
+  tab = open_bench("pump.gccccc.")
+  press_each(tab, ["Audit an instruction", "Debrief the clean part"])
+  if each(true, false) {
+    tab.back()
+    tab.forward()
+  } else {
+    tab.visit("/#{instruction_text.write(instruction.by_the_book(:pump))}")
+    tab.back()
+  }
+
+  tab.click("Back to the audit")
+  expect entered(tab) == "pump: 24 circle"
+}
+
+test "the audit's button leads to the audit from an earlier showing of the same debrief" {
+  tab = open_bench("pump.gccccc.1x24-2x24-3x24-4x24-5x24-6x24")
+  tab.click("Run the leak test")
+  wait(3s)
+  tab.click("See why")
+  tab.visit("/#{instruction_text.write(instruction.once_round(:pump))}")
+  tab.click("Debrief the worst delivery")
+  for _ in 0..2 { tab.back() }
+  tab.click("Back to the audit")
+  expect entered(tab) == "pump: 24 circle"
+}
+
+test "going back to work that couldn't be saved keeps it, and doesn't ask to leave" {
+  tab = open_bench("gearbox.ccgcccrc.")
+  tab.set_storage_full(true)
+  press_each(tab, [
+    "Pull bolt 1",
+    "How it works",
+    "Watch a typical cover fail",
+    "Back to the bench",
+  ])
+  expect tab.texts(css(".steps li")) == ["1 at 24"] and tab.browser_messages().is_empty()
+}
+
 type Move =
   | back
   | forward
