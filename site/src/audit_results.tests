@@ -118,6 +118,42 @@ test "a remedy can be applied again after it's been edited away" {
   }
 }
 
+fn warnings(tab: BrowserTab) -> List<Text> { tab.texts(css(".results .damage")) }
+
+fn of_this(figure: Str) -> Text {
+  "This instruction can damage the gasket, by up to {figure} kN."
+}
+
+fn of_the_remedy(figure: Str) -> Text {
+  "The changed instruction can damage the gasket, by up to {figure} kN."
+}
+
+test "an instruction and its remedy both warn of their damage, even once it's approved" {
+  (first, second, given, changed) = each((16, 24, "8.5", "2.0"), (28, 31, "18.5", "7.1"))
+  tab = open_audit(:gearbox, "Circle", [first, second])
+  expect tab.is_visible("Not approved")
+  expect warnings(tab) == [of_this(given), of_the_remedy(changed)]
+  expect offer_on(tab)
+    == "To get it approved, brush the dirty threads first, use the crisscross order in every pass "
+      + "and repeat the last pass twice."
+  tab.click("Apply the remedy")
+  expect tab.is_visible("Approved") and warnings(tab) == [of_this(changed)]
+}
+
+test "damage to a delivery that isn't the worst is warned of, however slight" {
+  (torque, figure) = each((28, "0.7"), (26, "0.1"))
+  tab = open_audit(:pump, "Crisscross", [8, 16, torque, torque, torque])
+  expect tab.is_visible("Approved") and warnings(tab) == [of_this(figure)]
+}
+
+test "a remedy that does no damage has no warning, before or after it's applied" {
+  tab = open_audit(:gearbox, "Crisscross", [8, 16, 24, 24, 24])
+  expect tab.is_visible("Not approved") and warnings(tab) == [of_this("1.9")]
+  expect offer_on(tab) == "To get it approved, brush the dirty threads first."
+  tab.click("Apply the remedy")
+  expect tab.is_visible("Approved") and not tab.has_text(css(".results"), "damage")
+}
+
 test "the worst delivery opens its ordinary debrief, and going back shows the same audit" {
   set_time_limit(2m)
   tab = open_mixed_axle()
