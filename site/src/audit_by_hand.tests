@@ -33,6 +33,17 @@ pub fn report(instruction: Instruction) -> Report {
   }
 }
 
+// The most that's lost under any bolt, on the clean part or any delivery.
+pub fn greatest_loss(instruction: Instruction) -> Int {
+  clean = List.filled(instruction.cover.bolt_count, Thread.clean)
+  var greatest = 0
+  for threads in dealt(instruction.cover) + [clean] {
+    for loss in sheet_after(instruction, threads).losses { greatest = max(greatest, loss) }
+  }
+
+  greatest
+}
+
 // Audits every mix in full, and keeps the best that's approved, if there is one.
 pub fn best_mix(given: Instruction) -> Instruction? {
   var approved = List<((Int, Int, Bool), Instruction)>()
@@ -83,6 +94,10 @@ fn dealt(cover: Cover) -> List<List<Thread>> {
 }
 
 fn spots_after(instruction: Instruction, threads: [Thread]) -> List<Int> {
+  sheet_after(instruction, threads).spots()
+}
+
+fn sheet_after(instruction: Instruction, threads: [Thread]) -> by_hand.Sheet {
   var steps = List<Step>()
   for bolt, thread in threads {
     if instruction.is_brushed and thread != :clean { steps.push(Step { bolt, act: :brush }) }
@@ -94,7 +109,7 @@ fn spots_after(instruction: Instruction, threads: [Thread]) -> List<Int> {
     }
   }
 
-  by_hand.work_out(Part { cover: instruction.cover, threads }, steps).spots()
+  by_hand.work_out(Part { cover: instruction.cover, threads }, steps)
 }
 
 fn numbers(order: Order, count: Int) -> List<Int> {

@@ -1,6 +1,7 @@
 import test_tabs { BrowserTab, css, open_tab, wait }
 import ./audit_by_hand
 import ./helpers { any_instruction }
+import ./instruction { Instruction }
 import ./instruction_text
 import ./page_helpers { audit_verdict, enter_audit, entered, open_audit, open_bench }
 import ./parts { Cover }
@@ -241,6 +242,26 @@ test "the page's figures are those of an audit that's worked by hand" {
   expect tab.texts(css(".leak-tag")) == report.leaks_by_spot.map(count => "{count}")
   expect said_of(tab, "clean").contains(least(report.clean_spots))
   expect said_of(tab, "worst").contains(least(report.worst_spots))
+}
+
+fn loss_by_hand(given: Instruction) -> List<Text> {
+  loss = audit_by_hand.greatest_loss(given)
+  if loss == 0 { [] } else if loss < 100 { ["0.1"] } else { ["{loss / 1000}.{loss % 1000 / 100}"] }
+}
+
+test "any audit warns of just the damage that's worked by hand, and so does its remedy" {
+  set_time_limit(2m)
+  given = any_instruction(each(Cover.pump, Cover.gearbox), each(0..12))
+  tab = open_tab("/#{instruction_text.write(given)}")
+  shown = warnings(tab)
+  var wanted = loss_by_hand(given).map(figure => of_this(figure))
+  if tab.is_visible("Apply the remedy") {
+    tab.click("Apply the remedy")
+    changed = instruction_text.read(tab.address().cut('#').1 else "") else panic("it's an audit")
+    wanted += loss_by_hand(changed).map(figure => of_the_remedy(figure))
+  }
+
+  expect shown == wanted
 }
 
 test "on a phone, nothing scrolls sideways and the drawing's text can be read" {
