@@ -4,7 +4,7 @@ A page that shows assemblers why a bolted cover can leak although every wrench c
 
 Choose a cover, inspect its threads, set the wrench, and press the bolts in any order and as many passes as you like. Then run the leak test. The debrief replays the hidden force in every bolt beside a gradual crisscross on the same part, and says what went wrong. **X-ray** shows the forces as you work, and **Coach** talks you through the crisscross, from wherever you've got to. A debrief's address holds its whole record, so it can be sent to someone else. **Fit a new gasket** starts another try on the same part.
 
-**Audit an instruction** is for a quality engineer. It tries a supplier's written instruction on every part that the bench can deal, says whether it's safe, and offers the least change that would make it so.
+**Audit an instruction** is for a quality engineer. It tries a supplier's written instruction on every part that the bench can deal, says whether they all seal, and offers the least change that would make them. It also warns of any damage to the gasket.
 
     stet run --watch    # serves it at http://127.0.0.1:8080
     stet test           # needs Node 22.15 or later, and Chromium, and with --scripts, Python 3
@@ -77,7 +77,7 @@ On a phone 390 pixels wide, the two replays stay side by side, the charts show t
 
 An *instruction* has a cover, whether dirty threads are brushed first, and one to ten passes. Each pass has a whole torque from 4 to 40 N·m, and an order that names every bolt exactly once: a circle rising from bolt 1, the page's crisscross, or numbers typed with spaces or commas. A new audit has the bench's cover, no brushing, and one circle at 24 N·m. A new pass starts as a copy of the last. A mistake is named at its pass, and no results show until it's put right.
 
-The instruction is carried out on a clean part and on every *delivery*, which is each placing of the dirty threads that the bench deals. Brushing takes just the dirty bolts, in rising order, before any pull. The instruction is **approved** if all of these parts seal.
+The instruction is carried out on a clean part and on every *delivery*, which is each placing of the dirty threads that the bench deals. Brushing takes just the dirty bolts, in rising order, before any pull. The instruction is **approved** if all of these parts seal. Approval is about leaks alone, so an approved instruction may still damage the gasket.
 
 | Cover | Dirty threads | Deliveries |
 |-|-|-|
@@ -88,6 +88,8 @@ The instruction is carried out on a clean part and on every *delivery*, which is
 **The audit assumes an exact wrench, and the bench's share of dirty threads.** It says nothing of a wrench that's out of calibration, or of a dirtier part.
 
 It shows the clean part's verdict and weakest spot, how many deliveries leak, how many leak at each spot, and the *worst delivery*, whose weakest spot has the least force. On a tie, threads are compared from bolt 1 upward, taking rusty before gritty before clean. The clean part and the worst delivery each open their ordinary debrief, and going back returns to the audit. Once that debrief has been reloaded, its own button leads to the bench, and the browser's Back still leads to the audit.
+
+**It warns of damage** under the verdict, approved or not, if any part that it tries ends with a pinched or crushed gasket. The figure is the greatest loss under any bolt, on the clean part or any delivery. It's rounded down, but never below 0.1 kN. A remedy that would do damage says so too, before it's applied. Damage plays no part in choosing the remedy.
 
 **The remedy** for an instruction that isn't approved is a mix of three kinds of change: brushing first, using the crisscross order in every pass, and repeating the last pass, up to ten passes in all. Of the mixes that would be approved, it has the fewest kinds of change, then the fewest pulls, and then doesn't add brushing. If there's none, the gradual crisscross with brushing is offered. One press applies the remedy, and the browser's Back undoes that.
 
@@ -117,6 +119,7 @@ These are proved of the answers that the page works out. Showing those answers, 
 - **A leak is blamed on the faults that are near it.** Each fault that the debrief's checks find at a bolt goes under exactly one heading, by the rules above, and nothing else is listed. "Why it leaks" is never empty for a leak, and for each leaking spot it has a fault at one of that spot's own bolts.
 - **An instruction is approved exactly when following it on the bench seals a clean part and every delivery.** The deliveries are just the parts that have the bench's share of dirty threads, and the bench deals no other.
 - **An audit's figures are the bench's.** Each part gets just the instruction's steps, and every pass pulls each bolt once. The counts of leaks, in all and at each spot, are right for the deliveries that it lists, and the worst is the first of them that has the least force. That each delivery is listed only once, and in the order that settles a tie, is tested for all three covers.
+- **An audit finds damage exactly when following its instruction on the bench would pinch or crush the gasket of a clean part or of some delivery.** Its figure is the greatest such loss. Showing the warnings, for the instruction and for its remedy, is only tested.
 - **A remedy is offered for just the instructions that aren't approved, and is itself approved.** It's the least mix of changes that works, and alters nothing else. The gradual crisscross is offered only if no mix works. Each offer is checked on every part before it's made, and that the gradual crisscross passes this check is only tested, on all three covers.
 - **An audit's address reads back as the same instruction.** It's never read as any instruction if it's cut short anywhere, has one byte changed or is without its size and checksum.
 
@@ -128,7 +131,7 @@ These are only tested:
 - That the debrief's checks find the right faults, and all of its wording and figures. A fault is blamed for being near a leak, and nothing says that the cover would have sealed without it.
 - Reading a typed instruction and naming its mistakes, the order of the bolts in a circle or a crisscross, and the words of an audit and its remedy. Audits and remedies are also compared with a separate, slow version.
 - That an audit's address, whole or damaged, never opens as a debrief, and that auditing leaves the bench and the saved leak tests alone.
-- An audit's speed. A script times the slowest, which have ten passes on 660 axles, in the built site. They take about 0.4 seconds on the machine that it was written on.
+- An audit's speed. A script times the slowest, which have ten passes on 660 axles, in the built site. They take about 0.5 seconds on the machine that it was written on.
 - That moving through a tab's history loses no saved work. A script takes random walks through it in Chromium, which brings a page back just as it was left.
 - That a button which names a screen leads to it, on random walks through the screens and the history.
 - All that the page draws, does and stores, including that each press adds its one step to the record, and that it asks or warns before a fresh part, a new gasket or a reload loses any work. The page tests read back its figures and drawings, and follow whole jobs from the bench to a shared link, beside a separate version of the rules above.

@@ -2,6 +2,7 @@
 import ./assembly { Assembly }
 import ./deliveries { has_its_share }
 import ./instruction { Instruction }
+import ./joint { Joint }
 import ./parts { Cover, Part, Thread }
 import ./seal
 
@@ -92,13 +93,49 @@ pub fn Audit.worst(self) -> Assembly {
   @delivered.min_by(job => seal.weakest_force(job.joint)) else panic("every cover has deliveries")
 }
 
+// The most that the gasket loses under any bolt, on the clean part or on any delivery.
+pub fn Audit.greatest_loss(self) -> Int {
+  // It's more than 0 exactly when following the instruction on the bench can do damage.
+  claim (result > 0) == any job: Assembly {
+    is_tried(job, @instruction)
+      and any damage in job.joint.damage { damage.pinched > 0 or damage.crushed > 0 }
+  }
+
+  // No part loses more, and some part loses that much.
+  claim every job: Assembly {
+    if is_tried(job, @instruction) {
+      every damage in job.joint.damage { damage.pinched <= result and damage.crushed <= result }
+    }
+  }
+
+  claim any job: Assembly {
+    is_tried(job, @instruction)
+      and any damage in job.joint.damage { damage.pinched == result or damage.crushed == result }
+  }
+
+  prove every job: Assembly {
+    if is_tried(job, @instruction) {
+      job.joint == @clean.joint or any other in @delivered { other.joint == job.joint }
+    }
+  }
+
+  losses = @delivered.map(job => loss_on(job.joint))
+  max(loss_on(@clean.joint), losses.max() else panic("every cover has deliveries"))
+}
+
+fn loss_on(joint: Joint) -> Int {
+  joint.damage.map(damage => damage.loss()).max() else panic("every cover has bolts")
+}
+
 // Whoever follows the instruction on the bench gets a sealed cover, on a clean part or a dealt one.
 pub spec fn is_safe(instruction: Instruction) -> Bool {
   every job: Assembly {
-    if follows(job, instruction) and (is_clean(job.part) or has_its_share(job.part)) {
-      seal.is_sealed(job.joint)
-    }
+    if is_tried(job, instruction) { seal.is_sealed(job.joint) }
   }
+}
+
+spec fn is_tried(job: Assembly, instruction: Instruction) -> Bool {
+  follows(job, instruction) and (is_clean(job.part) or has_its_share(job.part))
 }
 
 spec fn follows(job: Assembly, instruction: Instruction) -> Bool {

@@ -73,8 +73,19 @@ test "a typed order is followed" {
   expect found.is_approved() and weakest(found.clean) == (13_598, 1)
 }
 
+test "the greatest loss is from any part, and not just the clean one or the worst" {
+  expect Audit(written(:gearbox, :circle, [16, 24])).greatest_loss() == 8532
+  expect Audit(written(:gearbox, :crisscross, [8, 16, 24, 24, 24])).greatest_loss() == 1920
+  expect Audit(written(:pump, :crisscross, [8, 16, 26, 26, 26])).greatest_loss() == 28
+  found = Audit(written(:pump, :crisscross, [8, 16, 28, 28, 28]))
+  expect found.is_approved() and found.greatest_loss() == 762
+  expect not found.clean.joint.is_damaged() and not found.worst().joint.is_damaged()
+  expect Cover.all.all(cover => Audit(instruction.by_the_book(cover)).greatest_loss() == 0)
+}
+
 fn agrees_by_hand(given: Instruction) {
   found = Audit(given)
+  expect found.greatest_loss() == audit_by_hand.greatest_loss(given)
   expect audit_by_hand.report(given) == Report {
     is_approved: found.is_approved(),
     clean_spots: seal.spot_forces(found.clean.joint),

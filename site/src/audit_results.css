@@ -15,6 +15,8 @@ h3 { font-size: 1.8rem; font-weight: 800 }
 h4 { font-size: 1rem }
 .finding { grid-column: 1 / -1 }
 .tally { font-size: 1.1rem }
+.damage { margin-top: 0.3rem; font-weight: 700 }
+.finding .damage { font-size: 1.1rem; color: var(--amber) }
 
 .remedy {
   display: flex;
@@ -27,7 +29,8 @@ h4 { font-size: 1rem }
   background: #f3ecd9;
   color: #2a2618;
 
-  p { flex: 1 1 18rem }
+  .words { flex: 1 1 18rem }
+  .damage { color: #8f2a14 }
 }
 
 .parts { display: grid; gap: 0.6rem }

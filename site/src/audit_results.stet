@@ -10,7 +10,7 @@ import ./record_text
 import ./remedy { Remedy }
 import ./result_badge { ResultBadge }
 import ./seal
-import ./units { kilonewtons, listed }
+import ./units { kilonewtons, listed, lost_kilonewtons }
 import ./way_back
 
 pub view AuditResults(given: Instruction) {
@@ -26,6 +26,7 @@ pub view AuditResults(given: Instruction) {
         <h3 class="bad">"Not approved"</h3>
       }
       <p class="tally">"{@found.leak_count()} of {@found.delivered.size} deliveries leak."</p>
+      <DamageWarning subject="This instruction" loss={@found.greatest_loss()}/>
     </div>
     if @offer is some(offer) { <Offer offer={offer}/> }
     <LeakMap part={@found.clean.part} counts={@found.leaks_by_spot()}/>
@@ -42,12 +43,24 @@ pub view AuditResults(given: Instruction) {
 
 // Applying it is a step in the history, so Back brings back what the supplier wrote.
 view Offer(offer: Remedy) {
+  live loss = Audit(offer.instruction).greatest_loss()
+
   <div class="remedy">
-    <p>{offer.words()}</p>
+    <div class="words">
+      <p>{offer.words()}</p>
+      <DamageWarning subject="The changed instruction" loss={@loss}/>
+    </div>
     <button class="primary" on.click={router.step("#{instruction_text.write(offer.instruction)}")}>
       "Apply the remedy"
     </button>
   </div>
+}
+
+// Approval is about leaks alone, and a damaged gasket may still seal.
+view DamageWarning(subject: Str, loss: Int) {
+  if loss > 0 {
+    <p class="damage">"{subject} can damage the gasket, by up to {lost_kilonewtons(loss)} kN."</p>
+  }
 }
 
 view TriedPart(name: Str, job: Assembly, ...article) {

@@ -57,7 +57,7 @@ test "the drawing has each spot's leaks at that spot, and says them in words" {
   expect tab.attribute(css(".leak-map svg"), "aria-label") == "No delivery leaks anywhere"
 }
 
-fn offer_on(tab: BrowserTab) -> Text { tab.texts(css(".remedy p")).join("") }
+fn offer_on(tab: BrowserTab) -> Text { tab.texts(css(".remedy p:not(.damage)")).join("") }
 
 test "one press applies the gradual crisscross, and Back brings back what was written" {
   tab = open_audit(:gearbox, "Circle", [24])
@@ -130,13 +130,14 @@ fn of_the_remedy(figure: Str) -> Text {
 }
 
 test "an instruction and its remedy both warn of their damage, even once it's approved" {
-  (first, second, given, changed) = each((16, 24, "8.5", "2.0"), (28, 31, "18.5", "7.1"))
+  (first, second, repeats, given, changed) =
+    each((16, 24, "twice", "8.5", "2.0"), (28, 31, "4 times", "18.5", "7.1"))
   tab = open_audit(:gearbox, "Circle", [first, second])
   expect tab.is_visible("Not approved")
   expect warnings(tab) == [of_this(given), of_the_remedy(changed)]
   expect offer_on(tab)
     == "To get it approved, brush the dirty threads first, use the crisscross order in every pass "
-      + "and repeat the last pass twice."
+      + "and repeat the last pass {repeats}."
   tab.click("Apply the remedy")
   expect tab.is_visible("Approved") and warnings(tab) == [of_this(changed)]
 }

@@ -100,6 +100,7 @@ test "the help explains the audit, and what it assumes" {
     css(".help"),
     "assumes an exact wrench, and the bench's share of dirty threads",
   )
+  expect tab.has_text(css(".help"), "Approval is about leaks alone")
 }
 
 test "another audit's link replaces what's in the fields, mistakes and all" {

@@ -3,7 +3,7 @@ import ./gasket
 import ./joint { Bolt, Joint }
 import ./parts { Thread, specified_torque }
 import ./seal
-import ./units { kilonewtons }
+import ./units { kilonewtons, lost_kilonewtons }
 
 // A bolt can lose this much to its neighbors and still do its job.
 const tolerable_relaxation = 2000
@@ -215,9 +215,8 @@ fn explain(cause: Cause, joint: Joint, positions: [Int]) -> Text {
   }
 }
 
-// A loss is never shown as nothing.
 fn worst(losses: [Int]) -> Text {
-  largest = kilonewtons(max(100, losses.max() else 0))
+  largest = lost_kilonewtons(losses.max() else 0)
   if losses.size == 1 { "{largest} kN" } else { "up to {largest} kN" }
 }
 

@@ -39,8 +39,9 @@ pub view Help(on.close) {
         <strong>"An audit tries every part. "</strong>
         "It carries out a written instruction on a clean part, and on each placing of the dirty "
         "threads that the bench deals. It approves only if they all seal, and otherwise offers a "
-        "remedy. It assumes an exact wrench, and the bench's share of dirty threads: one on a pump, "
-        "two on a gearbox and three on an axle."
+        "remedy. Approval is about leaks alone, so look for its warning that an instruction can "
+        "damage the gasket. It assumes an exact wrench, and the bench's share of dirty threads: one "
+        "on a pump, two on a gearbox and three on an axle."
       </li>
     </ul>
     <p class="muted">

@@ -86,5 +86,5 @@ pub fn entered(tab: BrowserTab) -> Text {
 }
 
 pub fn audit_verdict(tab: BrowserTab) -> Text {
-  tab.texts(css(".results [role=status] > *")).join(": ")
+  tab.texts(css(".results [role=status] > :not(.damage)")).join(": ")
 }
