@@ -1,5 +1,5 @@
 """Drives the built site in Chromium, for what the page tests' browser doesn't have."""
-import contextlib, http.server, json, os, shutil, signal, subprocess, tempfile, threading, time, zlib
+import contextlib, http.server, json, os, shutil, signal, subprocess, sys, tempfile, threading, time, zlib
 
 
 def wrapped(bare):
@@ -67,6 +67,23 @@ def open_browser():
         finally:
             os.killpg(process.pid, signal.SIGKILL)
             process.wait()
+
+
+def expect(found, wanted):
+    assert found == wanted, f"found {found}, and not {wanted}"
+
+
+def run_checks(checks):
+    """Gives each check the browser, and exits with 1 if any fails."""
+    is_good = True
+    with open_browser() as browser:
+        for check in checks:
+            try:
+                check(browser)
+            except AssertionError as error:
+                print(f"{check.__name__}: {error}")
+                is_good = False
+    sys.exit(0 if is_good else 1)
 
 
 class Tab:

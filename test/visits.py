@@ -6,14 +6,10 @@ The page tests' browser loads the page again at each Back. Chromium brings it ba
 import random, sys
 
 sys.dont_write_bytecode = True
-from chromium import Tab, open_browser, wrapped
+from chromium import Tab, expect, run_checks, wrapped
 
 PUMP, GEARBOX, AXLE = COVERS = ["Water pump 6 bolts", "Gearbox 8 bolts", "Rear axle 12 bolts"]
 SHARED_DEBRIEF = "/?from=mail#" + wrapped("pump.cccccc.1x24")
-
-
-def expect(found, wanted):
-    assert found == wanted, f"found {found}, and not {wanted}"
 
 
 def pull(tab, *bolts):
@@ -183,21 +179,11 @@ def walk(tab, rng):
     expect({cover: record_of(tab, cover) for cover in COVERS}, records)
 
 
-CHECKS = [
+run_checks([
     back_from_a_later_visit,
     back_and_forward_past_a_shared_link,
     other_tabs_keep_their_own_work,
     a_dialog_about_older_work_is_closed,
     work_that_was_not_saved_stays_with_its_warning,
     any_walk_through_the_history,
-]
-
-is_good = True
-with open_browser() as browser:
-    for check in CHECKS:
-        try:
-            check(browser)
-        except AssertionError as error:
-            print(f"{check.__name__}: {error}")
-            is_good = False
-sys.exit(0 if is_good else 1)
+])

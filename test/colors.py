@@ -1,0 +1,105 @@
+#!/usr/bin/env python3
+"""Checks that the debrief's bars and keys can be read in forced colors, and printed without backgrounds."""
+import base64, json, re, sys, zlib
+
+sys.dont_write_bytecode = True
+from chromium import Tab, expect, run_checks, wrapped
+
+ONCE_ROUND = "gearbox.cgccrccc." + "-".join(f"{bolt}x24" for bolt in range(1, 9))
+SHARES = ["actual", "relaxed", "absorbed"]
+
+# Bolt 2 has 4,500, 5,100 and 5,400 N of the 15,000 that fill a bar.
+BOLT_2 = [30, 34, 36]
+
+
+def open_at_the_end(browser, record):
+    tab = Tab(browser)
+    use_colors(tab, forced=False)
+    tab.visit("/#" + wrapped(record))
+    tab.run("""const slider = document.querySelector("[aria-label=Step]")
+        slider.value = slider.max
+        slider.dispatchEvent(new Event("input", { bubbles: true }))""")
+    tab.settle()
+    return tab
+
+
+def use_colors(tab, forced, scheme="light", media=""):
+    features = {"forced-colors": "active" if forced else "none", "prefers-color-scheme": scheme, "prefers-reduced-motion": "reduce"}
+    tab.call("Emulation.setEmulatedMedia", media=media, features=[{"name": k, "value": v} for k, v in features.items()])
+
+
+def pixels(tab, selectors):
+    """For each element, the colors on the screen along a line through its middle."""
+    picture = tab.call("Page.captureScreenshot")["data"]
+    return tab.run(f"""(async () => {{
+        const bytes = Uint8Array.from(atob("{picture}"), it => it.charCodeAt(0))
+        const bitmap = await createImageBitmap(new Blob([bytes]))
+        const pen = new OffscreenCanvas(bitmap.width, bitmap.height).getContext("2d")
+        pen.drawImage(bitmap, 0, 0)
+        return {json.dumps(selectors)}.map(selector => {{
+            const box = document.querySelector(selector).getBoundingClientRect()
+            return Array.from({{ length: box.width }}, (_, x) =>
+                `rgb(${{pen.getImageData(box.x + x, box.y + box.height / 2, 1, 1).data.slice(0, 3).join(", ")}})`)
+        }})
+    }})()""")
+
+
+def style_of(tab, selector, name):
+    return tab.run(f"getComputedStyle(document.querySelector({json.dumps(selector)})).{name}")
+
+
+def in_forced_colors(browser):
+    tab = open_at_the_end(browser, ONCE_ROUND)
+    for scheme in ["light", "dark"]:
+        use_colors(tab, forced=True, scheme=scheme)
+        tab.settle()
+        bar, full, page = pixels(tab, [".yours li:nth-child(2) .track", ".yours li:nth-child(8) .track", ".yours .caption"])
+        keys = [set(key[2:-2]) for key in pixels(tab, [f".yours .bars p .{share}" for share in SHARES])]
+        expect([page[-1] in key for key in keys], [False] * 3)
+
+        # Each key's colors run along the bar for just that share's length.
+        places = [[x for x, color in enumerate(bar) if color in key] or [0] for key in keys]
+        lengths = [100 * (found[-1] - found[0] + 1) / len(bar) for found in places]
+        assert all(abs(found - wanted) < 3 for found, wanted in zip(lengths, BOLT_2)), lengths
+        expect(set(full[3:-3]), keys[0])
+
+        spots = [style_of(tab, spot, "stroke") for spot in [".spot.holds", ".spot:not(.holds)"]]
+        marks = pixels(tab, [".legend .holds", ".legend .open"])
+        expect([[spot in mark for spot in spots] for mark in marks], [[True, False], [False, True]])
+
+
+def painted(pdf):
+    """A PDF's filled rectangles, as (color, width, height), and the colors of its text."""
+    rectangles, inks = [], set()
+    for stream in re.findall(rb"FlateDecode[^>]*>> stream\n(.*?)\nendstream", pdf, re.S):
+        color = None
+        for line in zlib.decompress(stream).decode("latin1").split("\n"):
+            if match := re.search(r"([\d.]+) ([\d.]+) ([\d.]+) rg$", line):
+                color = f"rgb({', '.join(str(round(255 * float(part))) for part in match.groups())})"
+            elif line == "BT":
+                inks.add(color)
+            elif match := re.fullmatch(r"\S+ \S+ ([\d.]+) ([\d.]+) re", line):
+                rectangles.append((color, *map(float, match.groups())))
+    return rectangles, inks
+
+
+def printed_without_backgrounds(browser):
+    tab = open_at_the_end(browser, ONCE_ROUND)
+    rectangles, inks = painted(base64.b64decode(tab.call("Page.printToPDF", printBackground=False)["data"]))
+    use_colors(tab, forced=False, media="print")
+    colors = [style_of(tab, f".track .{share}", "backgroundColor") for share in SHARES]
+    keys = {color for color, width, height in rectangles if width < 12 and height < 12}
+    expect([color in keys for color in colors], [True] * 3)
+    expect(len(set(colors)), 3)
+
+    # Bolt 8's bar is all clamping, and so is the longest.
+    widths = [[width for found, width, _ in rectangles if found == color] for color in colors]
+    for found, wanted in zip(widths, BOLT_2):
+        assert any(abs(100 * width / max(widths[0]) - wanted) < 0.6 for width in found), found
+    expect([style_of(tab, spot, "stroke") in inks for spot in [".spot.holds", ".spot:not(.holds)"]], [True] * 2)
+
+
+run_checks([
+    in_forced_colors,
+    printed_without_backgrounds,
+])
