@@ -1,6 +1,6 @@
 #!/usr/bin/env python3
 """Checks that the debrief's bars and keys can be read in forced colors, and printed without backgrounds."""
-import base64, json, re, sys, zlib
+import base64, json, random, re, sys, zlib
 
 sys.dont_write_bytecode = True
 from chromium import Tab, expect, run_checks, wrapped
@@ -73,12 +73,12 @@ def painted(pdf):
     rectangles, inks = [], set()
     for stream in re.findall(rb"FlateDecode[^>]*>> stream\n(.*?)\nendstream", pdf, re.S):
         color = None
-        for line in zlib.decompress(stream).decode("latin1").split("\n"):
+        for line in zlib.decompress(stream).decode("latin1").replace(" re\nf\n", " re f\n").split("\n"):
             if match := re.search(r"([\d.]+) ([\d.]+) ([\d.]+) rg$", line):
                 color = f"rgb({', '.join(str(round(255 * float(part))) for part in match.groups())})"
             elif line == "BT":
                 inks.add(color)
-            elif match := re.fullmatch(r"\S+ \S+ ([\d.]+) ([\d.]+) re", line):
+            elif match := re.fullmatch(r"\S+ \S+ ([\d.]+) ([\d.]+) re f", line):
                 rectangles.append((color, *map(float, match.groups())))
     return rectangles, inks
 
@@ -99,7 +99,35 @@ def printed_without_backgrounds(browser):
     expect([style_of(tab, spot, "stroke") in inks for spot in [".spot.holds", ".spot:not(.holds)"]], [True] * 2)
 
 
+# Finds whatever has only its color to show: an empty element's background, or a mark before a label.
+WORDLESS = """[...document.querySelectorAll("main :not(svg, svg *, input)")].flatMap(element => {
+    const own = getComputedStyle(element), mark = getComputedStyle(element, "::before")
+    const name = `${element.localName}.${element.className}`
+    if (!["none", '""'].includes(mark.content)) return [[name, mark.color, mark.printColorAdjust]]
+    if (element.childNodes.length > 0) return []
+    return [[name, own.backgroundImage == "none" ? own.backgroundColor : own.backgroundImage, own.printColorAdjust]]
+})"""
+
+
+def nothing_on_any_debrief_loses_its_color(browser):
+    rng = random.Random(0)
+    for cover, count in [("pump", 6), ("gearbox", 8), ("axle", 12)]:
+        pulls = [f"{rng.randint(1, count)}x{rng.randint(4, 40)}" for _ in range(20)]
+        tab = open_at_the_end(browser, f"{cover}.{''.join(rng.choices('ccgr', k=count))}.{'-'.join(pulls)}")
+        ordinary = [[name, paint] for name, paint, _ in tab.run(WORDLESS)]
+        assert len(ordinary) > 6 * count
+        for forced, media in [(True, "screen"), (False, "print")]:
+            use_colors(tab, forced, media=media)
+            lost = {
+                name
+                for wanted, (name, paint, on_paper) in zip(ordinary, tab.run(WORDLESS), strict=True)
+                if [name, paint] != wanted or (media == "print" and on_paper != "exact")
+            }
+            expect(sorted(lost), [])
+
+
 run_checks([
     in_forced_colors,
     printed_without_backgrounds,
+    nothing_on_any_debrief_loses_its_color,
 ])
