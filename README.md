@@ -71,6 +71,8 @@ The rest go under "Also not by the book", which is left out when it's empty. A f
 
 A debrief's "Back to the bench" or "Back to the audit" goes where it says in one press, however the debrief was reached.
 
+In forced colors, and printed without backgrounds, the bars keep their three shares, and the keys under the bars and the dials match what's drawn.
+
 On a phone 390 pixels wide, the two replays stay side by side, the charts show their scale, and the text in the drawings is at least 10 pixels in size. The dials there have the bolts' numbers, and leave the forces to the bars.
 
 ## The audit
@@ -134,6 +136,7 @@ These are only tested:
 - An audit's speed. A script times the slowest, which have ten passes on 660 axles, in the built site. They take about 0.5 seconds on the machine that it was written on.
 - That moving through a tab's history loses no saved work. A script takes random walks through it in Chromium, which brings a page back just as it was left.
 - That a button which names a screen leads to it, on random walks through the screens and the history.
+- The debrief's bars and keys in forced colors and in print. A script reads Chromium's pixels, and the PDF that it prints.
 - All that the page draws, does and stores, including that each press adds its one step to the record, and that it asks or warns before a fresh part, a new gasket or a reload loses any work. The page tests read back its figures and drawings, and follow whole jobs from the bench to a shared link, beside a separate version of the rules above.
 
 Nothing checks how the click sounds, or how the animations move.

@@ -15,6 +15,8 @@ b { color: #9db9d8 }
 .track { display: flex; height: 0.95rem; overflow: hidden; border-radius: 0.2rem; background: var(--night) }
 .track i { transition: width var(--pull-time) ease-in-out }
 
+/* Forced colors and printers would drop these backgrounds, which are the whole picture. */
+i { forced-color-adjust: none; print-color-adjust: exact }
 .actual { background: #8fc4ff }
 .relaxed { background: repeating-linear-gradient(135deg, var(--bad) 0 3px, #ff6b5755 3px 6px) }
 .absorbed { background: var(--dirt) }
@@ -28,4 +30,10 @@ p {
   color: var(--muted-foreground);
 
   i { display: inline-block; width: 0.65rem; height: 0.65rem; margin-right: 0.3rem }
+}
+
+/* What's behind the bars is then any color, and mustn't show through the stripes. */
+@media (forced-colors: active), print {
+  .track, p i { outline: 1px solid CanvasText }
+  .relaxed { background-color: var(--night) }
 }

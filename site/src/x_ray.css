@@ -50,9 +50,16 @@
   color: var(--muted-foreground);
 
   li { margin: 0 }
-  li::before { margin-right: 0.3em }
+
+  /* The drawing keeps its colors when they're forced or printed, so its marks have to. */
+  li::before { margin-right: 0.3em; forced-color-adjust: none; print-color-adjust: exact }
   .holds::before { content: "■"; color: var(--good) }
   .open::before { content: "■"; color: var(--bad) }
   .scarred::before { content: "✕"; color: #fff }
   .dirty::before { content: "●"; color: var(--dirt) }
+}
+
+/* The page may then be white, as this mark is. */
+@media (forced-colors: active), print {
+  .legend .scarred::before { padding-inline: 0.25em; border-radius: 0.2rem; background: var(--night) }
 }
