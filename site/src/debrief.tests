@@ -224,7 +224,18 @@ test "a sealed cover is praised only if nothing was wrong with it" {
   expect tab.texts(css(".findings h3")) == ["Why it's sealed"]
   tab.visit("/#pump.cccccc.{written_passes([1, 2, 3, 4, 5, 6], [8, 16, 24, 24, 24])}")
   expect tab.texts(css(".findings :is(h3, h4)"))
-    == ["It held, but with less to spare than it should have", "Pinched gasket"]
+    == ["It held, but not by the book", "Pinched gasket"]
+}
+
+test "a seal that's stronger than the book's isn't said to have less to spare" {
+  tab = open_tab("/#gearbox.cccccccc.{written_passes(gearbox_star, [8, 16, 26, 26, 26])}")
+  expect tab.has_text(css(".debrief"), "Its weakest spot had 14.9 kN")
+  expect findings_on(tab)[..2] == ["It held, but not by the book", "Too much torque"]
+  tab.visit("/#gearbox.cccccccc.{written_passes(gearbox_star, [8, 16, 24, 24])}")
+  expect findings_on(tab)[..2] == ["It held, but not by the book", "Loosened by neighbors"]
+  expect findings_on(tab)[2].starts_with("After the click, bolts 1 and 5 lost")
+  tab.visit("/#gearbox.cccccccc.{written_passes(gearbox_star, gradually)}")
+  expect findings_on(tab) == ["Why it's sealed"]
 }
 
 test "the copied link holds the whole record" {
