@@ -1,5 +1,9 @@
 import test_tabs { BoundingBox, BrowserTab, css, open_tab, wait }
+import ./by_hand
+import ./helpers { any_instruction }
 import ./page_helpers { open_bench, pull_bolts, written_passes }
+import ./parts { Cover }
+import ./record_text
 
 with test_tabs
 
@@ -236,6 +240,20 @@ test "a seal that's stronger than the book's isn't said to have less to spare" {
   expect findings_on(tab)[2].starts_with("After the click, bolts 1 and 5 lost")
   tab.visit("/#gearbox.cccccccc.{written_passes(gearbox_star, gradually)}")
   expect findings_on(tab) == ["Why it's sealed"]
+}
+
+test "any debrief's heading says only whether it held, and whether it has faults" {
+  (cover, seed) = (each(Cover.pump, Cover.gearbox, Cover.axle), each(0..10))
+  job = any_instruction(cover, seed).carry_out(parts.delivered(cover, seed))
+  tab = open_tab("/#{record_text.write(job)}")
+  heading = tab.texts(css(".findings h3"))[0]
+  if not by_hand.work_out(job.part, job.steps).seals() {
+    expect heading == "Why it leaks"
+  } else if tab.count(css(".findings li")) > 0 {
+    expect heading == "It held, but not by the book"
+  } else {
+    expect heading == "Why it's sealed"
+  }
 }
 
 test "the copied link holds the whole record" {
