@@ -67,7 +67,7 @@ A *leaking spot* is one under 12 kN. The debrief of a leak lists a fault at a bo
 - "Too much torque": that same bolt is listed there for "Crushed gasket".
 - Any other fault: that bolt's force is part of a leaking spot's. That's three bolts for a spot under a bolt, and two for a spot between.
 
-The rest go under "Also not by the book", which is left out when it's empty. A fault may be under both, each time with its own bolts and figures. A sealed cover's faults are all in one list.
+The rest go under "Also not by the book", which is left out when it's empty. A fault may be under both, each time with its own bolts and figures. A sealed cover's faults are all in one list, under "It held, but not by the book".
 
 A debrief's "Back to the bench" or "Back to the audit" goes where it says in one press, however the debrief was reached.
 

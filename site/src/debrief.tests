@@ -1,6 +1,7 @@
 import test_tabs { BoundingBox, BrowserTab, css, open_tab, wait }
 import ./by_hand
 import ./helpers { any_instruction }
+import ./instruction
 import ./page_helpers { open_bench, pull_bolts, written_passes }
 import ./parts { Cover }
 import ./record_text
@@ -244,7 +245,8 @@ test "a seal that's stronger than the book's isn't said to have less to spare" {
 
 test "any debrief's heading says only whether it held, and whether it has faults" {
   (cover, seed) = (each(Cover.pump, Cover.gearbox, Cover.axle), each(0..10))
-  job = any_instruction(cover, seed).carry_out(parts.delivered(cover, seed))
+  given = if seed == 0 { instruction.by_the_book(cover) } else { any_instruction(cover, seed) }
+  job = given.carry_out(parts.delivered(cover, seed))
   tab = open_tab("/#{record_text.write(job)}")
   heading = tab.texts(css(".findings h3"))[0]
   if not by_hand.work_out(job.part, job.steps).seals() {

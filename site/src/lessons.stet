@@ -21,7 +21,7 @@ pub view Findings(joint: Joint) {
         "That's what a click is supposed to mean."
       </p>
     } else {
-      <FindingList title="It held, but with less to spare than it should have" found={@rest}/>
+      <FindingList title="It held, but not by the book" found={@rest}/>
     }
   </section>
 }
