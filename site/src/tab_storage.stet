@@ -5,6 +5,10 @@
 // no such fault, so once the page has been left, the tab keeps a spare there to put its own right.
 import json { Json }
 import page
+import ./parts { Cover }
+
+// Other pages of the same site share the tab's storage, and their keys are left alone.
+const own_keys: List<Text> = Cover.all.map(cover => "{cover.name}") + ["cover", "torque"]
 
 const stamp_key = "stamp"
 const showing_prefix = "showing/"
@@ -27,6 +31,8 @@ pub fn get(key: Str) -> Text? { Storage.get(:tab, key) }
 
 // Returns false if the browser refuses.
 pub fn set(key: Str, value: Str) -> Bool {
+  require own_keys.has(key)
+
   if not Storage.set(:tab, key, value) { return false }
   @known[key] = value
   if stamp() is some(last) {
@@ -75,8 +81,7 @@ pub fn leave() {
 
 fn values() -> Map<Text, Text> {
   var found = Map<Text, Text>()
-  for key in Storage.keys(:tab) {
-    if key == stamp_key or key.starts_with(showing_prefix) { continue }
+  for key in own_keys {
     if get(key) is some(value) { found[key] = value }
   }
 

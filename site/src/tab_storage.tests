@@ -27,6 +27,14 @@ test "a closed tab's spare is never shown, and is cleared away after a day" {
   expect spare_count(open_tab("/")) == 0
 }
 
+test "the spare has nothing that another page of the site keeps in the tab" {
+  tab = open_bench("gearbox.cccccccc.")
+  tab.store(:tab, "token", "secret")
+  tab.click("Pull bolt 1")
+  stored = tab.stored_keys(:local).filter_map(key => tab.stored(:local, key)).join("")
+  expect stored.contains("1x24") and not stored.contains("secret")
+}
+
 test "two duplicates that have the same stamp keep their own work" {
   tabs = [open_blank_tab(), open_blank_tab()]
   for tab in tabs {
