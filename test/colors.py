@@ -1,31 +1,15 @@
 #!/usr/bin/env python3
-"""Checks that the debrief's bars and keys can be read in forced colors, and printed without backgrounds."""
+"""Checks that the debrief's bars and keys can be read in forced colors and in print."""
 import base64, json, random, re, sys, zlib
 
 sys.dont_write_bytecode = True
-from chromium import Tab, expect, run_checks, wrapped
+from chromium import expect, run_checks
+from screens import ONCE_ROUND, open_at_the_end, use_colors
 
-ONCE_ROUND = "gearbox.cgccrccc." + "-".join(f"{bolt}x24" for bolt in range(1, 9))
 SHARES = ["actual", "relaxed", "absorbed"]
 
 # Bolt 2 has 4,500, 5,100 and 5,400 N of the 15,000 that fill a bar.
 BOLT_2 = [30, 34, 36]
-
-
-def open_at_the_end(browser, record):
-    tab = Tab(browser)
-    use_colors(tab, forced=False)
-    tab.visit("/#" + wrapped(record))
-    tab.run("""const slider = document.querySelector("[aria-label=Step]")
-        slider.value = slider.max
-        slider.dispatchEvent(new Event("input", { bubbles: true }))""")
-    tab.settle()
-    return tab
-
-
-def use_colors(tab, forced, scheme="light", media=""):
-    features = {"forced-colors": "active" if forced else "none", "prefers-color-scheme": scheme, "prefers-reduced-motion": "reduce"}
-    tab.call("Emulation.setEmulatedMedia", media=media, features=[{"name": k, "value": v} for k, v in features.items()])
 
 
 def pixels(tab, selectors):
@@ -83,9 +67,9 @@ def painted(pdf):
     return rectangles, inks
 
 
-def printed_without_backgrounds(browser):
+def check_printed(browser, has_backgrounds):
     tab = open_at_the_end(browser, ONCE_ROUND)
-    rectangles, inks = painted(base64.b64decode(tab.call("Page.printToPDF", printBackground=False)["data"]))
+    rectangles, inks = painted(base64.b64decode(tab.call("Page.printToPDF", printBackground=has_backgrounds)["data"]))
     use_colors(tab, forced=False, media="print")
     colors = [style_of(tab, f".track .{share}", "backgroundColor") for share in SHARES]
     keys = {color for color, width, height in rectangles if width < 12 and height < 12}
@@ -97,6 +81,14 @@ def printed_without_backgrounds(browser):
     for found, wanted in zip(widths, BOLT_2):
         assert any(abs(100 * width / max(widths[0]) - wanted) < 0.6 for width in found), found
     expect([style_of(tab, spot, "stroke") in inks for spot in [".spot.holds", ".spot:not(.holds)"]], [True] * 2)
+
+
+def printed_without_backgrounds(browser):
+    check_printed(browser, has_backgrounds=False)
+
+
+def printed_with_backgrounds(browser):
+    check_printed(browser, has_backgrounds=True)
 
 
 # Finds whatever has only its color to show: an empty element's background, or a mark before a label.
@@ -129,5 +121,6 @@ def nothing_on_any_debrief_loses_its_color(browser):
 run_checks([
     in_forced_colors,
     printed_without_backgrounds,
+    printed_with_backgrounds,
     nothing_on_any_debrief_loses_its_color,
 ])
