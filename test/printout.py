@@ -116,7 +116,7 @@ def contrasts(browser, data, pdf, letters):
     ]
     viewer = Tab(browser)
     width, height = round(PIXELS_A_POINT * pdf.width) + 80, (round(PIXELS_A_POINT * pdf.height) + 40) * len(pdf.sheets)
-    viewer.call("Emulation.setDeviceMetricsOverride", width=width, height=height, deviceScaleFactor=1, mobile=False)
+    viewer.resize(width, height)
     with tempfile.NamedTemporaryFile(suffix=".pdf") as file:
         file.write(data)
         file.flush()
@@ -168,7 +168,10 @@ class Printout:
 def state_of(tab):
     """The tab's address, its stored work and a picture of its screen, once that's at rest."""
     tab.settle()
-    tab.run("for (const animation of document.getAnimations()) animation.finish()")
+    tab.run("""for (const animation of document.getAnimations()) {
+        if (isFinite(animation.effect.getComputedTiming().endTime)) animation.finish()
+        else animation.cancel()
+    }""")
     tab.settle()
     return tab.run("JSON.stringify([location.href, sessionStorage, localStorage])"), tab.call("Page.captureScreenshot")["data"]
 

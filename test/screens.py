@@ -12,6 +12,7 @@ def use_colors(tab, forced, scheme="light", media=""):
 def open_link(browser, fragment):
     tab = Tab(browser)
     use_colors(tab, forced=False)
+    tab.call("Emulation.setScrollbarsHidden", hidden=True)  # Chromium repaints their arrows when it likes.
     tab.visit("/#" + fragment)
     return tab
 
