@@ -71,7 +71,7 @@ The rest go under "Also not by the book", which is left out when it's empty. A f
 
 A debrief's "Back to the bench" or "Back to the audit" goes where it says in one press, however the debrief was reached.
 
-In forced colors, and printed without backgrounds, the bars keep their three shares, and the keys under the bars and the dials match what's drawn.
+In forced colors and in print, the bars keep their three shares, and the keys under the bars and the dials match what's drawn.
 
 On a phone 390 pixels wide, the two replays stay side by side, the charts show their scale, and the text in the drawings is at least 10 pixels in size. The dials there have the bolts' numbers, and leave the forces to the bars.
 
@@ -98,6 +98,14 @@ It shows the clean part's verdict and weakest spot, how many deliveries leak, ho
 A valid instruction is in the page's address, behind a size and a checksum, and **Copy link** gives it. While there's a mistake, the address has the last valid instruction, and the link can't be copied. A typed order comes back from an address with commas between its numbers. An audit's address that's cut short, changed or without its checksum is refused.
 
 Auditing never changes the work on the bench or the saved leak tests. Any audit appears with its remedy within two seconds. At 390 pixels wide nothing scrolls sideways, and the drawing's text is at least 10 pixels in size.
+
+## Printing
+
+Every screen and dialog prints dark on light, with backgrounds or without. All printed text has a contrast of at least 3 to 1 with what's behind it, except on a control that's turned off. The drawings keep their dark colors, and on Letter or A4 their figures are at least 7 points in size. A bubble in the leak test may pass over a bolt's number, as it does on the screen.
+
+The bench prints its whole record, however it's scrolled. An open dialog is printed in place of the page, and may be followed by blank sheets.
+
+Printing never changes the work, or how the page looks on the screen.
 
 ## The rules that it keeps
 
@@ -137,6 +145,7 @@ These are only tested:
 - That moving through a tab's history loses no saved work. A script takes random walks through it in Chromium, which brings a page back just as it was left.
 - That a button which names a screen leads to it, on random walks through the screens and the history.
 - The debrief's bars and keys in forced colors and in print. A script reads Chromium's pixels, and the PDF that it prints.
+- That whatever is printed can be read, and that printing changes nothing. Two scripts print every screen and dialog, find each letter in the PDF, and measure its contrast in Chromium's PDF viewer.
 - All that the page draws, does and stores, including that each press adds its one step to the record, and that it asks or warns before a fresh part, a new gasket or a reload loses any work. The page tests read back its figures and drawings, and follow whole jobs from the bench to a shared link, beside a separate version of the rules above.
 
 Nothing checks how the click sounds, or how the animations move.

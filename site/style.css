@@ -4,7 +4,6 @@
 
 :root {
   --night: #0e141b;
-  --panel: #17202a;
   --line: #2a3644;
   --amber: #ffb52e;
   --good: #3fd6a6;
@@ -13,19 +12,24 @@
   --dirt: #8a5226;
   --pull-time: 0.4s;
 
-  background: var(--night);
+  /* These change on paper, so use them for text and what's behind it. The ones above don't. */
+  --ground: var(--night);
+  --panel: #17202a;
+  --amber-text: var(--amber);
+  --good-text: var(--good);
+  --bad-text: var(--bad);
+
+  background: var(--ground);
 }
 
 dialog { background: var(--panel) }
-body { background: var(--night) }
+body { background: var(--ground) }
 svg text { text-anchor: middle; dominant-baseline: central; font-variant-numeric: tabular-nums }
-.good { color: var(--good) }
-.bad { color: var(--bad) }
+.good { color: var(--good-text) }
+.bad { color: var(--bad-text) }
 
 .page {
-  --background: var(--night);
-  --secondary: #263240;
-  --muted: #263240;
+  --background: var(--ground);
 
   max-width: 84rem;
   margin-inline: auto;
@@ -40,7 +44,7 @@ svg text { text-anchor: middle; dominant-baseline: central; font-variant-numeric
 
   hgroup { display: flex; flex-wrap: wrap; align-items: baseline; gap: 0 0.9rem; margin-right: auto }
   h1 { margin: 0; font-size: 1.6rem; font-weight: 800; letter-spacing: -0.02em }
-  p { margin: 0; font-size: 1.05rem; color: var(--amber) }
+  p { margin: 0; font-size: 1.05rem; color: var(--amber-text) }
 }
 
 [role="tab"] small { display: inline; color: var(--muted-foreground); font-weight: 400 }
@@ -54,6 +58,33 @@ svg text { text-anchor: middle; dominant-baseline: central; font-variant-numeric
   .masthead p { font-size: 0.9rem }
   .bench { grid-template-columns: minmax(0, 1fr); gap: 0.5rem }
   [role="tab"] small { display: none }
+}
+
+@media screen {
+  .page { --secondary: #263240; --muted: #263240 }
+}
+
+/* The look prints dark text, even on a page that's dark on the screen. */
+@media print {
+  :root {
+    --ground: #fff;
+    --panel: #f7f8fa;
+    --amber-text: #8a5a00;
+    --good-text: #0b6b4d;
+    --bad-text: #b3261e;
+  }
+
+  /* An open dialog is printed in place of the page, whose text would still be in a PDF. */
+  .page:has(:modal) { visibility: hidden }
+}
+
+/* A chosen control can then have white text, over a background that may not be printed. */
+@media print and (forced-colors: active) {
+  [aria-pressed="true"], [aria-selected="true"] {
+    background: none;
+    color: var(--foreground);
+    text-decoration: underline;
+  }
 }
 
 @media (prefers-reduced-motion: reduce) {

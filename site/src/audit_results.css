@@ -16,7 +16,7 @@ h4 { font-size: 1rem }
 .finding { grid-column: 1 / -1 }
 .tally { font-size: 1.1rem }
 .damage { margin-top: 0.3rem; font-weight: 700 }
-.finding .damage { font-size: 1.1rem; color: var(--amber) }
+.finding .damage { font-size: 1.1rem; color: var(--amber-text) }
 
 .remedy {
   display: flex;
@@ -35,7 +35,7 @@ h4 { font-size: 1rem }
 
 .parts { display: grid; gap: 0.6rem }
 .parts > p { font-size: 0.85rem }
-article { display: grid; gap: 0.45rem; padding: 0.8rem 0.9rem; border-radius: 0.6rem; background: var(--night) }
+article { display: grid; gap: 0.45rem; padding: 0.8rem 0.9rem; border-radius: 0.6rem; background: var(--ground) }
 header { display: flex; align-items: center; justify-content: space-between; gap: 0.5rem }
 
 @media (width < 70rem) {

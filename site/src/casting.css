@@ -18,3 +18,8 @@
 .vial { fill: #a9d94a; stroke: #27313c; stroke-width: 6 }
 .bubble { fill: #f6ffdc; stroke: #5f8a17; stroke-width: 1.5; transition: var(--pull-time) ease-in-out }
 .sight { fill: none; stroke: #27313c; stroke-width: 1.5 }
+
+/* The leak test's water dims these. */
+@media print {
+  .stamp { fill: #000 }
+}

@@ -8,7 +8,7 @@
   gap: 0.4rem 0.5rem;
   margin-block: -0.4rem;
   padding-block: 0.4rem;
-  background: var(--night);
+  background: var(--ground);
 
   input { flex: 1 1 8rem; width: auto; min-width: 0 }
 }
@@ -57,4 +57,8 @@ select { width: auto }
   header { flex-direction: column; align-items: start; gap: 0.2rem }
   h3 { font-size: 0.95rem }
   .caption { min-height: 4lh; font-size: 0.8rem }
+}
+
+@media print {
+  .sides { break-inside: avoid }
 }

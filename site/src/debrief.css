@@ -10,3 +10,8 @@ hgroup p { margin: 0; color: var(--muted-foreground) }
 @media (width < 52rem) {
   .lessons { grid-template-columns: minmax(0, 1fr) }
 }
+
+/* Where a sheet ends inside nested grids, Chromium can draw one row over another. */
+@media print {
+  .debrief, .lessons { display: flex; flex-direction: column; align-items: stretch }
+}

@@ -12,7 +12,7 @@ li {
 }
 
 b { color: #9db9d8 }
-.track { display: flex; height: 0.95rem; overflow: hidden; border-radius: 0.2rem; background: var(--night) }
+.track { display: flex; height: 0.95rem; overflow: hidden; border-radius: 0.2rem; background: var(--ground) }
 .track i { transition: width var(--pull-time) ease-in-out }
 
 /* Forced colors and printers would drop these backgrounds, which are the whole picture. */
@@ -36,4 +36,8 @@ p {
 @media (forced-colors: active), print {
   .track, p i { outline: 1px solid CanvasText }
   .relaxed { background-color: var(--night) }
+}
+
+@media print {
+  b { color: #3d5f85 }
 }

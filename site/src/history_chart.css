@@ -10,3 +10,10 @@ circle { fill: var(--amber) }
   .other { stroke-width: 0.6 }
   .followed { stroke-width: 1.8 }
 }
+
+/* Pale lines would be lost on white, and a sheet halves the size of a wide chart's labels. */
+@media print {
+  svg { --amber: #c27c00 }
+  .other { stroke: #3b82d959 }
+  svg:not(.narrow) text { font-size: 19px }
+}

@@ -24,3 +24,7 @@
   p { margin: 0 }
   button { flex: none }
 }
+
+@media print {
+  .lens { background: var(--ground) }
+}

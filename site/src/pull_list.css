@@ -16,3 +16,12 @@
 li { margin: 0; padding: 0.05rem 0.4rem; border: 1px solid var(--line); border-radius: 0.3rem }
 .pull { background: var(--line) }
 b { color: var(--foreground) }
+
+/* Paper has the whole record. On the way back from it, scroll anchoring would move the record from
+   where it was left, so that waits until the screen has been laid out again. */
+.scroller { transition: overflow-anchor 0s 0.5s allow-discrete }
+
+@media print {
+  .scroller { display: contents; overflow-anchor: none; transition: none }
+  .pull { background: var(--ground) }
+}

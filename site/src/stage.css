@@ -96,3 +96,7 @@ label { flex: none }
   .key:not(.is-on) { display: none }
   .advice { box-sizing: content-box; width: calc(100% - 1.4rem); min-height: 2lh }
 }
+
+@media print {
+  .advice { background: #dcf5eb; color: var(--good-text) }
+}

@@ -27,14 +27,14 @@
 .force { fill: #fff; font-size: 24px; font-weight: 700 }
 
 .change {
-  fill: var(--amber);
+  fill: var(--amber-text);
   stroke: var(--panel);
   stroke-width: 7;
   paint-order: stroke;
   font-size: 22px;
   font-weight: 800;
 
-  &.loss { fill: var(--bad) }
+  &.loss { fill: var(--bad-text) }
   &.enlarged { font-size: 39px; letter-spacing: -0.04em }
 }
 
@@ -62,4 +62,12 @@
 /* The page may then be white, as this mark is. */
 @media (forced-colors: active), print {
   .legend .scarred::before { padding-inline: 0.25em; border-radius: 0.2rem; background: var(--night) }
+}
+
+@media print {
+  /* A sheet on its side has the smallest dials. */
+  .position, .change { font-size: 24px }
+
+  /* These are too pale for paper, so they bring the drawing's dark ground. */
+  .legend :is(.holds, .open)::before { padding-inline: 0.25em; border-radius: 0.2rem; background: var(--night) }
 }
