@@ -1,10 +1,15 @@
 """Drives the built site in Chromium, for what the page tests' browser doesn't have."""
-import contextlib, http.server, json, os, shutil, signal, subprocess, sys, tempfile, threading, time, zlib
+import contextlib, fcntl, http.server, json, os, shutil, signal, subprocess, sys, tempfile, threading, time, zlib
 
 
 def wrapped(bare):
     """A record or an instruction, behind its size and checksum."""
     return f"{len(bare)}-{zlib.crc32(bare.encode())}.{bare}"
+
+
+def take_turn(is_alone=False):
+    """The scripts run side by side, but one that measures time needs the machine. A turn lasts until its script ends."""
+    fcntl.flock(os.open(__file__, os.O_RDONLY), fcntl.LOCK_EX if is_alone else fcntl.LOCK_SH)
 
 
 class Site(http.server.SimpleHTTPRequestHandler):
@@ -76,6 +81,7 @@ def expect(found, wanted):
 
 def run_checks(checks):
     """Gives each check the browser, and exits with 1 if any fails."""
+    take_turn()
     is_good = True
     with open_browser() as browser:
         for check in checks:

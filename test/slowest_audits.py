@@ -2,6 +2,9 @@
 """Opens the slowest audits in the built site, and checks that each appears within two seconds."""
 import http.server, json, os, queue, shutil, signal, subprocess, sys, tempfile, threading, zlib
 
+sys.dont_write_bytecode = True
+from chromium import take_turn
+
 LIMIT_MS = 2000
 TYPED = "1_7_4_10_2_8_5_11_3_9_6_12"
 RISING = [8, 12, 16, 20, 24, 24, 24, 24, 24, 24]
@@ -65,6 +68,7 @@ class Site(http.server.SimpleHTTPRequestHandler):
         pass
 
 
+take_turn(is_alone=True)
 server = http.server.ThreadingHTTPServer(("127.0.0.1", 0), Site)
 threading.Thread(target=server.serve_forever, daemon=True).start()
 chromium = os.environ.get("CHROME_PATH") or shutil.which("chromium")
