@@ -1,6 +1,6 @@
 import test_tabs { css, open_tab, wait }
 import ./envelope
-import ./page_helpers { commentary, open_bench, pull_bolts }
+import ./page_helpers { commentary, open_bench, pull_bolts, start_leak_test }
 
 with test_tabs
 
@@ -95,7 +95,7 @@ test "the wrench can't be set past either end of its scale" {
 
 test "no key pulls a bolt during a leak test or a debrief" {
   tab = open_bench("pump.cccccc.1x8")
-  tab.click("Run the leak test")
+  start_leak_test(tab)
   tab.press("2")
   wait(3s)
   tab.press("2")

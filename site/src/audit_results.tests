@@ -3,7 +3,9 @@ import ./audit_by_hand
 import ./helpers { any_instruction }
 import ./instruction { Instruction }
 import ./instruction_text
-import ./page_helpers { audit_verdict, enter_audit, entered, open_audit, open_bench }
+import ./page_helpers {
+  audit_verdict, enter_audit, entered, open_audit, open_bench, test_and_debrief, test_and_return,
+}
 import ./parts { Cover }
 
 with test_tabs
@@ -187,9 +189,7 @@ test "a debrief that the audit didn't open still leads back to the bench" {
   worst = tab.address()
   tab.visit("/#pump.cccccc.1x24")
   tab.click("Back to the bench")
-  tab.click("Run the leak test")
-  wait(3s)
-  tab.click("See why")
+  test_and_debrief(tab)
   expect tab.address() == worst and tab.is_visible("Back to the bench")
 }
 
@@ -209,9 +209,7 @@ test "after a reload, or a visit to the bench, a debrief's button still goes whe
 
 test "auditing leaves the bench and the saved leak tests as they were" {
   tab = open_bench("gearbox.ccgcccrc.")
-  tab.click("Run the leak test")
-  wait(3s)
-  tab.click("Back to the bench")
+  test_and_return(tab)
   tab.click("Pull bolt 3")
   (bench, stored) = (tab.screen(), all_that_is_stored(tab))
   enter_audit(tab, :pump, "1, 3, 5 2,4,6", [8, 16, 24, 24], is_brushed: true)

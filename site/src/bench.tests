@@ -1,6 +1,6 @@
 // Nothing that's been done on the bench is lost without a word.
-import test_tabs { BrowserTab, css, wait }
-import ./page_helpers { open_bench }
+import test_tabs { BrowserTab, css }
+import ./page_helpers { open_bench, test_and_return }
 import ./record_text
 
 with test_tabs
@@ -16,9 +16,7 @@ test "a fresh part asks before it scraps threads that were inspected and brushed
 test "a fresh part asks before it scraps a tested cover that the logbook couldn't save" {
   tab = open_bench("pump.cccccc.1x8")
   tab.set_storage_full(true)
-  tab.click("Run the leak test")
-  wait(3s)
-  tab.click("Back to the bench")
+  test_and_return(tab)
   tab.click("Take a fresh part")
   expect tab.is_visible("Scrap it")
 }
@@ -35,11 +33,7 @@ fn carry_out(tab: BrowserTab, deed: Deed) {
       if tab.is_visible("Brush it") { tab.click("Brush it") }
       tab.click("Done")
     }
-    :leak_test => {
-      tab.click("Run the leak test")
-      wait(3s)
-      tab.click("Back to the bench")
-    }
+    :leak_test => test_and_return(tab)
     :look_away => {
       tab.click("Gearbox 8 bolts")
       tab.click("Pull bolt 2")
@@ -77,7 +71,7 @@ test "after any session, work is scrapped unasked only if it can still be replay
 test "a new gasket asks if the logbook couldn't save the test, and warns if it isn't saved itself" {
   tab = open_bench("pump.cccccc.1x8")
   tab.set_storage_full(true)
-  carry_out(tab, :leak_test)
+  test_and_return(tab)
   tab.click("Fit a new gasket")
   tab.click("Fit it")
   expect tab.is_visible("0 clicks") and tab.count(css(".record .alert")) == 1

@@ -1,8 +1,8 @@
-import test_tabs { css, wait }
+import test_tabs { css }
 import ./by_hand
 import ./gasket { Damage }
 import ./helpers { any_job, assembled, brush, clean_part, inspect, passes, pull }
-import ./page_helpers { advice_on, open_bench, written_passes }
+import ./page_helpers { advice_on, open_bench, run_leak_test, written_passes }
 import ./parts { Cover, Thread }
 import ./seal
 
@@ -201,8 +201,7 @@ test "the coach points at a bolt only once the wrench is set for it" with test_t
   }
 
   expect advice_on(tab) == "That's every pass. Run the leak test."
-  tab.click("Run the leak test")
-  wait(3s)
+  run_leak_test(tab)
   expect tab.is_visible("It's sealed")
 }
 
@@ -211,8 +210,7 @@ test "the coach sends a pump that was tightened in circles to the test, which it
   tab = open_bench("pump.cccccc.{written_passes([1, 2, 3, 4, 5, 6], [8, 16, 24, 24, 24])}")
   tab.click("Coach")
   expect advice_on(tab) == harmed_but_holds
-  tab.click("Run the leak test")
-  wait(3s)
+  run_leak_test(tab)
   expect tab.is_visible("It's sealed")
 }
 
@@ -233,8 +231,7 @@ test "the bench's own controls are enough to follow the coach from a pinch to a 
   }
 
   expect advice_on(tab) == harmed_but_holds
-  tab.click("Run the leak test")
-  wait(3s)
+  run_leak_test(tab)
   expect tab.is_visible("It's sealed")
 }
 

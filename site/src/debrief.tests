@@ -2,7 +2,7 @@ import test_tabs { BoundingBox, BrowserTab, css, open_tab, wait }
 import ./by_hand
 import ./helpers { any_instruction }
 import ./instruction
-import ./page_helpers { open_bench, pull_bolts, written_passes }
+import ./page_helpers { open_bench, pull_bolts, test_and_debrief, written_passes }
 import ./parts { Cover }
 import ./record_text
 
@@ -20,9 +20,7 @@ test "the replay ends with the very forces that were on the bench" {
   tab.click("16 N·m")
   pull_bolts(tab, [7, 6, 4, 2])
   on_the_bench = tab.texts(css(".force"))
-  tab.click("Run the leak test")
-  wait(3s)
-  tab.click("See why")
+  test_and_debrief(tab)
   expect tab.is_visible("After 10 clicks, the gearbox cover leaks")
   wait(8s)
   expect tab.texts(css(".yours .force")) == on_the_bench
@@ -99,9 +97,7 @@ test "a damaged link says so, and leads to the bench" {
 
 test "a sealed cover's link doesn't open as a leak when its last pass is cut off" {
   tab = open_bench("pump.cccccc.{written_passes([1, 4, 2, 5, 3, 6], [8, 16, 24, 24])}")
-  tab.click("Run the leak test")
-  wait(3s)
-  tab.click("See why")
+  test_and_debrief(tab)
   tab.click("Copy link")
   (_, some(record)) = (tab.copied() else "").cut('#') else panic("the link has no record")
   other = open_tab("/#{record}", browser: "phone")

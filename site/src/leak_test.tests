@@ -1,13 +1,9 @@
 import test_tabs { BrowserTab, css, wait }
-import ./page_helpers { open_bench, pull_bolts, written_passes }
+import ./page_helpers { open_bench, pull_bolts, run_leak_test, start_leak_test, written_passes }
 
 with test_tabs
 
-fn run_leak_test(tab: BrowserTab) -> List<Text> {
-  tab.click("Run the leak test")
-  wait(3s)
-  tab.texts(css(".verdict > *"))
-}
+fn verdict(tab: BrowserTab) -> List<Text> { tab.texts(css(".verdict > *")) }
 
 test "a cover that's tightened gradually and crosswise is sealed" {
   tab = open_bench("pump.cccccc.")
@@ -16,7 +12,8 @@ test "a cover that's tightened gradually and crosswise is sealed" {
     pull_bolts(tab, [1, 4, 2, 5, 3, 6])
   }
 
-  expect run_leak_test(tab) == [
+  run_leak_test(tab)
+  expect verdict(tab) == [
     "It's sealed",
     "The wrench clicked 24 times, and the gasket held 3.0 bar all the way round.",
   ]
@@ -25,7 +22,7 @@ test "a cover that's tightened gradually and crosswise is sealed" {
 
 test "bubbles come only from beside the dirty bolt, once the pressure is high enough" {
   tab = open_bench("pump.ccgccc.{written_passes([1, 4, 2, 5, 3, 6], [8, 16, 24, 24, 24, 24])}")
-  tab.click("Run the leak test")
+  start_leak_test(tab)
   wait(2s)
   expect tab.is_visible("Pumping up…") and tab.count(css(".leak")) == 0
   wait(1s)
@@ -40,20 +37,21 @@ test "bubbles come only from beside the dirty bolt, once the pressure is high en
 
 test "a cover that was never tightened leaks everywhere" {
   tab = open_bench("pump.cccccc.")
-  expect run_leak_test(tab)
-    == ["It leaks", "The wrench clicked 0 times, and air came through at once."]
+  run_leak_test(tab)
+  expect verdict(tab) == ["It leaks", "The wrench clicked 0 times, and air came through at once."]
   expect tab.count(css(".leak")) == 12
 }
 
 test "a test that's broken off starts again from zero, and judges the latest work" {
   tab = open_bench("pump.cccccc.{written_passes([1, 4, 2, 5, 3, 6], [8, 16, 24])}")
-  expect run_leak_test(tab)[0] == "It leaks"
+  run_leak_test(tab)
+  expect verdict(tab)[0] == "It leaks"
   tab.click("Back to the bench")
   pull_bolts(tab, [1, 4, 2, 5, 3, 6])
-  tab.click("Run the leak test")
+  start_leak_test(tab)
   wait(1s)
   tab.press("escape")
-  tab.click("Run the leak test")
+  start_leak_test(tab)
   expect tab.texts(css(".reading")) == ["0.0 bar"]
   wait(3s)
   expect tab.is_visible("It's sealed")

@@ -1,7 +1,9 @@
 // Fitting a new gasket, as the learner sees it.
-import test_tabs { BrowserTab, css, wait }
+import test_tabs { BrowserTab, css }
 import ./assembly { Assembly }
-import ./page_helpers { advice_on, commentary, open_bench, pull_bolts, test_and_return }
+import ./page_helpers {
+  advice_on, commentary, open_bench, pull_bolts, test_and_debrief, test_and_return,
+}
 import ./parts { Cover }
 import ./record_text
 import ./seal
@@ -128,9 +130,7 @@ test "a new gasket leaves the wrench, the X-ray and the other covers as they wer
   tab.click("Brush it")
   tab.click("Done")
   make_crisscross(tab, [1, 4, 2, 5, 3, 6])
-  tab.click("Run the leak test")
-  wait(3s)
-  tab.click("See why")
+  test_and_debrief(tab)
   expect tab.is_visible("After 30 clicks, the water pump cover is sealed")
   expect tab.has_text(css(".debrief"), "Its weakest spot had 14.0 kN, between bolts 1 and 2.")
   expect seal.weakest_force(saved_job(tab, :pump).joint) == 14_059

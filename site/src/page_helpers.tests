@@ -20,10 +20,22 @@ pub fn pull_bolts(tab: BrowserTab, numbers: [Int]) {
   for number in numbers { tab.click("Pull bolt {number}") }
 }
 
-pub fn test_and_return(tab: BrowserTab) {
-  tab.click("Run the leak test")
+pub fn start_leak_test(tab: BrowserTab) { tab.click("Run the leak test") }
+
+// It leaves the verdict showing.
+pub fn run_leak_test(tab: BrowserTab) {
+  start_leak_test(tab)
   wait(3s)
+}
+
+pub fn test_and_return(tab: BrowserTab) {
+  run_leak_test(tab)
   tab.click("Back to the bench")
+}
+
+pub fn test_and_debrief(tab: BrowserTab) {
+  run_leak_test(tab)
+  tab.click("See why")
 }
 
 pub fn commentary(tab: BrowserTab) -> Text { tab.texts(css(".commentary")).join("") }

@@ -1,9 +1,9 @@
 // A button that names a screen leads to that screen.
 import random
-import test_tabs { BrowserTab, css, wait }
+import test_tabs { BrowserTab, css }
 import ./instruction
 import ./instruction_text
-import ./page_helpers { entered, open_bench }
+import ./page_helpers { entered, open_bench, test_and_debrief }
 
 with test_tabs
 
@@ -26,9 +26,9 @@ test "after trying the coach and going Back, a debrief's button leads to the ben
       press_each(tab, ["Audit an instruction", "How it works", "Watch a typical cover fail"])
     }
     :help_in_a_debrief => {
-      press_each(tab, ["Pull bolt 1", "Run the leak test"])
-      wait(3s)
-      press_each(tab, ["See why", "How it works", "Watch a typical cover fail"])
+      tab.click("Pull bolt 1")
+      test_and_debrief(tab)
+      press_each(tab, ["How it works", "Watch a typical cover fail"])
     }
     :second_link => {
       tab.visit("/#pump.cccccc.1x24")
@@ -82,9 +82,7 @@ test "the audit is still offered after Back or Forward, and has the debrief's ow
 
 test "the audit's button leads to the audit from an earlier showing of the same debrief" {
   tab = open_bench("pump.gccccc.1x24-2x24-3x24-4x24-5x24-6x24")
-  tab.click("Run the leak test")
-  wait(3s)
-  tab.click("See why")
+  test_and_debrief(tab)
   tab.visit("/#{instruction_text.write(instruction.once_round(:pump))}")
   tab.click("Debrief the worst delivery")
   for _ in 0..2 { tab.back() }

@@ -5,7 +5,7 @@ import ./by_hand
 import ./crisscross
 import ./helpers { any_job }
 import ./joint { Step }
-import ./page_helpers { open_bench }
+import ./page_helpers { open_bench, run_leak_test, start_leak_test }
 import ./parts { Cover, Part, Position, Torque }
 import ./record_text
 
@@ -108,8 +108,7 @@ test "the bench, the leak test and a shared debrief all agree with README.md's r
   leaks = sheet.spots().count(force => force < 12_000)
   expect (leaks == 0) == (way == :made_good)
   expect tab.count(css(".spot:not(.holds)")) == leaks
-  tab.click("Run the leak test")
-  wait(3s)
+  run_leak_test(tab)
   expect tab.is_visible(if leaks == 0 { "It's sealed" } else { "It leaks" })
   expect tab.count(css(".leak")) == leaks
   tab.click("See why")
@@ -146,7 +145,7 @@ test "two tabs that work and test at the same time keep their own records, and b
   first.click("Pull bolt 4")
   second.click("Pull bolt 5")
   second.click("Pull bolt 6")
-  for tab in [first, second] { tab.click("Run the leak test") }
+  for tab in [first, second] { start_leak_test(tab) }
   wait(3s)
   for tab in [first, second] { tab.reload() }
   expect first.texts(css(".steps li")) == ["1 at 8", "4 at 24"]
