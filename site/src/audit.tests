@@ -1,3 +1,4 @@
+import ./by_hand { gradually }
 import ./audit_by_hand { Report }
 import ./helpers { any_instruction, brush, written }
 import ./instruction { Pass }
@@ -75,7 +76,7 @@ test "a typed order is followed" {
 
 test "the greatest loss is from any part, and not just the clean one or the worst" {
   expect Audit(written(:gearbox, :circle, [16, 24])).greatest_loss() == 8532
-  expect Audit(written(:gearbox, :crisscross, [8, 16, 24, 24, 24])).greatest_loss() == 1920
+  expect Audit(written(:gearbox, :crisscross, gradually)).greatest_loss() == 1920
   expect Audit(written(:pump, :crisscross, [8, 16, 26, 26, 26])).greatest_loss() == 28
   found = Audit(written(:pump, :crisscross, [8, 16, 28, 28, 28]))
   expect found.is_approved() and found.greatest_loss() == 762

@@ -104,7 +104,7 @@ fn sheet_after(instruction: Instruction, threads: [Thread]) -> by_hand.Sheet {
   }
 
   for pass in instruction.passes {
-    for number in numbers(pass.order, threads.size) {
+    for number in numbers(pass.order, instruction.cover) {
       steps.push(Step { bolt: number - 1, act: :pull(pass.torque) })
     }
   }
@@ -112,12 +112,10 @@ fn sheet_after(instruction: Instruction, threads: [Thread]) -> by_hand.Sheet {
   by_hand.work_out(Part { cover: instruction.cover, threads }, steps)
 }
 
-fn numbers(order: Order, count: Int) -> List<Int> {
-  match (order, count) {
-    (:typed(bolts), _) => bolts.map(bolt => bolt + 1)
-    (:circle, _) => List.filled_by(count, i => i + 1)
-    (:crisscross, 6) => [1, 4, 2, 5, 3, 6]
-    (:crisscross, 8) => [1, 5, 3, 7, 2, 6, 4, 8]
-    (:crisscross, _) => [1, 7, 4, 10, 2, 8, 5, 11, 3, 9, 6, 12]
+fn numbers(order: Order, cover: Cover) -> List<Int> {
+  match order {
+    :typed(bolts) => bolts.map(bolt => bolt + 1)
+    :circle => List.filled_by(cover.bolt_count, i => i + 1)
+    :crisscross => by_hand.crisscross_order(cover)
   }
 }

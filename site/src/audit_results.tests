@@ -1,4 +1,5 @@
 import test_tabs { BrowserTab, css, open_tab, wait }
+import ./by_hand { gradually, rounded_kn }
 import ./audit_by_hand
 import ./helpers { any_instruction }
 import ./instruction { Instruction }
@@ -151,7 +152,7 @@ test "damage to a delivery that isn't the worst is warned of, however slight" {
 }
 
 test "a remedy that does no damage has no warning, before or after it's applied" {
-  tab = open_audit(:gearbox, "Crisscross", [8, 16, 24, 24, 24])
+  tab = open_audit(:gearbox, "Crisscross", gradually)
   expect tab.is_visible("Not approved") and warnings(tab) == [of_this("1.9")]
   expect offer_on(tab) == "To get it approved, brush the dirty threads first."
   tab.click("Apply the remedy")
@@ -227,11 +228,6 @@ fn all_that_is_stored(tab: BrowserTab) -> List<Text?> {
     + tab.stored_keys(:local).map(key => tab.stored(:local, key))
 }
 
-fn least(spots: [Int]) -> Text {
-  force = spots.sorted()[0]
-  "has {force / 1000}.{force % 1000 / 100} kN"
-}
-
 test "the page's figures are those of an audit that's worked by hand" {
   given = any_instruction(each(Cover.pump, Cover.gearbox), each(0..8))
   report = audit_by_hand.report(given)
@@ -239,13 +235,14 @@ test "the page's figures are those of an audit that's worked by hand" {
   verdict = if report.is_approved { "Approved" } else { "Not approved" }
   expect audit_verdict(tab).starts_with("{verdict}: {report.leak_count} of ")
   expect tab.texts(css(".leak-tag")) == report.leaks_by_spot.map(count => "{count}")
-  expect said_of(tab, "clean").contains(least(report.clean_spots))
-  expect said_of(tab, "worst").contains(least(report.worst_spots))
+  for (part, spots) in [("clean", report.clean_spots), ("worst", report.worst_spots)] {
+    expect said_of(tab, part).contains("has {rounded_kn(spots.sorted()[0])} kN")
+  }
 }
 
 fn loss_by_hand(given: Instruction) -> List<Text> {
   loss = audit_by_hand.greatest_loss(given)
-  if loss == 0 { [] } else if loss < 100 { ["0.1"] } else { ["{loss / 1000}.{loss % 1000 / 100}"] }
+  if loss == 0 { [] } else if loss < 100 { ["0.1"] } else { [rounded_kn(loss)] }
 }
 
 test "any audit warns of just the damage that's worked by hand, and so does its remedy" {

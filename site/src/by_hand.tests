@@ -1,6 +1,24 @@
-// README.md's model, worked the slow way. It calls none of the page's code, so keep it apart.
+// README.md's model, worked the slow way, with the tests' own bolt orders and rounding. It calls
+// none of the page's code, so keep it apart.
 import ./joint { Step }
-import ./parts { Part, Thread }
+import ./parts { Cover, Part, Thread }
+
+// The gradual crisscross's torques, and its order on each cover. Bolts are numbered from 1.
+pub const gradually: List<Int> = [8, 16, 24, 24, 24]
+pub const pump_order: List<Int> = [1, 4, 2, 5, 3, 6]
+pub const gearbox_order: List<Int> = [1, 5, 3, 7, 2, 6, 4, 8]
+pub const axle_order: List<Int> = [1, 7, 4, 10, 2, 8, 5, 11, 3, 9, 6, 12]
+
+pub fn crisscross_order(cover: Cover) -> List<Int> {
+  match cover {
+    :pump => pump_order
+    :gearbox => gearbox_order
+    :axle => axle_order
+  }
+}
+
+// A force in kN, rounded down to a tenth.
+pub fn rounded_kn(force: Int) -> Text { "{force / 1000}.{force % 1000 / 100}" }
 
 pub data Sheet { threads: List<Thread>, forces: List<Int>, losses: List<Int> }
 

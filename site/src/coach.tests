@@ -1,8 +1,8 @@
 import test_tabs { css }
-import ./by_hand
+import ./by_hand { crisscross_order, gradually, pump_order }
 import ./gasket { Damage }
-import ./helpers { any_job, assembled, brush, clean_part, inspect, passes, pull }
-import ./page_helpers { advice_on, open_bench, run_leak_test, written_passes }
+import ./helpers { any_job, assembled, brush, clean_part, gradual_pulls, inspect, passes, pull }
+import ./page_helpers { advice_on, make_coached_passes, open_bench, run_leak_test, written_passes }
 import ./parts { Cover, Thread }
 import ./seal
 
@@ -34,8 +34,7 @@ fn is_harmed(job: Assembly) -> Bool { job.joint.damage.any(damage => damage != D
 
 // Every bolt is backed out and brushed, and then gets all five passes.
 fn fresh_crisscross(cover: Cover) -> List<Step> {
-  numbers = crisscross.order(cover).map(position => position + 1)
-  numbers.map(brush) + passes(numbers, [8, 16, 24, 24, 24])
+  crisscross_order(cover).map(brush) + gradual_pulls(cover)
 }
 
 // Whether a cover passes now, or would after a fresh crisscross, is worked out by hand.
@@ -68,7 +67,7 @@ test "after any start, the coach scraps just a cover that's past saving, and sea
 test "the coach rescues a cover from any one stray pull, wherever in the crisscross it comes" {
   set_time_limit(3m)
   cover = each(Cover.pump, Cover.gearbox, Cover.axle)
-  book = crisscross.pulls(cover).map(it => it.step())
+  book = gradual_pulls(cover)
   for done in 0..=book.size {
     for number in 1..=cover.bolt_count {
       for torque in [8, 16, 28] {
@@ -103,7 +102,7 @@ test "the coach saves a slightly harmed cover if it can, wherever the job has go
   steps: List<Step>,
 ) {
   wild = any_job(cover, threads, steps)
-  book = crisscross.pulls(cover).map(it => it.step())
+  book = gradual_pulls(cover)
   var job = assembled(wild.part, book[..each(0..=5) * cover.bolt_count])
   for step in wild.steps {
     if job.joint.after(step).damage.all(damage => damage.loss() < 3500) { job.perform(step) }
@@ -134,13 +133,13 @@ test "a cover whose pinch is slight enough is coached on to a pass, with no more
 }
 
 fn redone_after_a_pinch(torques: [Int]) -> Assembly {
-  assembled(clean_part(:pump), [pull(1, 19), inspect(1)] + passes([1, 4, 2, 5, 3, 6], torques))
+  assembled(clean_part(:pump), [pull(1, 19), inspect(1)] + passes(pump_order, torques))
 }
 
 test "a cover that a fresh crisscross wouldn't seal is scrapped" {
   job = assembled(clean_part(:pump), [pull(1, 19)])
   expect job.joint.damage[0].pinched == 3042 and advise(job, 24) == :scrap
-  expect seal.weakest_force(redone_after_a_pinch([8, 16, 24, 24, 24]).joint) == 11_746
+  expect seal.weakest_force(redone_after_a_pinch(gradually).joint) == 11_746
 }
 
 test "a cover that passes as it stands is tested, even if a fresh crisscross wouldn't seal it" {
@@ -178,7 +177,7 @@ test "on a new gasket, the coach asks for just the thread work that's left, and 
     if thread != :clean { wanted.push(brush(i + 1)) }
   }
 
-  wanted.extend(passes(crisscross.order(cover).map(position => position + 1), [8, 16, 24, 24, 24]))
+  wanted.extend(gradual_pulls(cover))
   expect obey(edit job) == :test and job.steps == wanted
   expect by_hand.work_out(job.part, job.steps).seals()
 }
@@ -195,11 +194,7 @@ test "the coach points at a bolt only once the wrench is set for it" with test_t
   tab.click("Done")
   expect advice_on(tab) == "Pass 1 of 5, to seat the gasket. Set the wrench to 8 N·m."
   expect tab.count(css(".bolt.next")) == 0
-  for setting in [8, 16, 24, 24, 24] {
-    tab.click("{setting} N·m")
-    for _ in 0..6 { tab.click(css(".bolt.next")) }
-  }
-
+  make_coached_passes(tab)
   expect advice_on(tab) == "That's every pass. Run the leak test."
   run_leak_test(tab)
   expect tab.is_visible("It's sealed")
@@ -207,7 +202,7 @@ test "the coach points at a bolt only once the wrench is set for it" with test_t
 
 test "the coach sends a pump that was tightened in circles to the test, which it passes"
     with test_tabs {
-  tab = open_bench("pump.cccccc.{written_passes([1, 2, 3, 4, 5, 6], [8, 16, 24, 24, 24])}")
+  tab = open_bench("pump.cccccc.{written_passes([1, 2, 3, 4, 5, 6], gradually)}")
   tab.click("Coach")
   expect advice_on(tab) == harmed_but_holds
   run_leak_test(tab)
@@ -223,7 +218,7 @@ test "the bench's own controls are enough to follow the coach from a pinch to a 
   tab.click("Back it out")
   for _ in 0..5 { tab.click("Next bolt") }
   tab.click("Done")
-  for setting in [8, 16, 24, 24, 24] {
+  for setting in gradually {
     tab.click("{setting} N·m")
     for _ in 0..6 {
       if advice_on(tab) != harmed_but_holds { tab.click(css(".bolt.next")) }

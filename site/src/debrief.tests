@@ -1,5 +1,5 @@
 import test_tabs { BoundingBox, BrowserTab, css, open_tab, wait }
-import ./by_hand
+import ./by_hand { gearbox_order, gradually, pump_order }
 import ./helpers { any_instruction }
 import ./instruction
 import ./page_helpers { open_bench, pull_bolts, test_and_debrief, written_passes }
@@ -96,20 +96,21 @@ test "a damaged link says so, and leads to the bench" {
 }
 
 test "a sealed cover's link doesn't open as a leak when its last pass is cut off" {
-  tab = open_bench("pump.cccccc.{written_passes([1, 4, 2, 5, 3, 6], [8, 16, 24, 24])}")
+  tab = open_bench("pump.cccccc.{written_passes(pump_order, [8, 16, 24, 24])}")
   test_and_debrief(tab)
   tab.click("Copy link")
   (_, some(record)) = (tab.copied() else "").cut('#') else panic("the link has no record")
   other = open_tab("/#{record}", browser: "phone")
   expect other.is_visible("After 24 clicks, the water pump cover is sealed")
   expect other.count(css(".alert")) == 0
-  cut = record.strip_suffix("-1x24-4x24-2x24-5x24-3x24-6x24") else panic("the last pass is missing")
+  last_pass = "-{written_passes(pump_order, [24])}"
+  cut = record.strip_suffix(last_pass) else panic("the last pass is missing")
   other.visit("/#{cut}")
   expect other.is_visible("This link's record can't be read") and other.count(css(".debrief")) == 0
 }
 
 test "an older link still opens, with a warning that it may have been cut short" {
-  tab = open_tab("/#pump.cccccc.{written_passes([1, 4, 2, 5, 3, 6], [8, 16, 24])}")
+  tab = open_tab("/#pump.cccccc.{written_passes(pump_order, [8, 16, 24])}")
   expect tab.is_visible("After 18 clicks, the water pump cover leaks")
   expect tab.has_text(css(".alert"), "no telling whether it's been cut short or changed")
 }
@@ -134,14 +135,10 @@ test "the debrief names the causes, and gives this cover's sequence" {
   expect tab.texts(css(".order")) == ["1 → 4 → 2 → 5 → 3 → 6"]
 }
 
-const pump_star: List<Int> = [1, 4, 2, 5, 3, 6]
-const gearbox_star: List<Int> = [1, 5, 3, 7, 2, 6, 4, 8]
-const gradually: List<Int> = [8, 16, 24, 24, 24]
-
 fn findings_on(tab: BrowserTab) -> List<Text> { tab.texts(css(".findings :is(h3, h4, .detail)")) }
 
 test "too much torque isn't blamed for a leak at a bolt that had too little force" {
-  tab = open_tab("/#pump.rccccc.{written_passes(pump_star, gradually).replace("1x24", "1x30")}")
+  tab = open_tab("/#pump.rccccc.{written_passes(pump_order, gradually).replace("1x24", "1x30")}")
   expect findings_on(tab) == [
     "Why it leaks",
     "Dirty threads",
@@ -153,7 +150,7 @@ test "too much torque isn't blamed for a leak at a bolt that had too little forc
 }
 
 test "a pinch across the cover isn't blamed for a leak" {
-  tab = open_tab("/#gearbox.ccccrccc.2x8-1x8-{written_passes(gearbox_star, gradually)}")
+  tab = open_tab("/#gearbox.ccccrccc.2x8-1x8-{written_passes(gearbox_order, gradually)}")
   expect findings_on(tab) == [
     "Why it leaks",
     "Dirty threads",
@@ -166,7 +163,7 @@ test "a pinch across the cover isn't blamed for a leak" {
 }
 
 test "a fault can be under both headings, each time with its own bolts" {
-  steps = written_passes(gearbox_star, gradually).replace("1x24", "1x23").replace("5x24", "5x16")
+  steps = written_passes(gearbox_order, gradually).replace("1x24", "1x23").replace("5x24", "5x16")
   tab = open_tab("/#gearbox.cccccccc.{steps}")
   expect findings_on(tab) == [
     "Why it leaks",
@@ -179,7 +176,7 @@ test "a fault can be under both headings, each time with its own bolts" {
 }
 
 test "too much torque is blamed where it crushed the gasket, and an empty heading is left out" {
-  tab = open_tab("/#gearbox.cccccccc.{written_passes(gearbox_star, gradually)}-1x32")
+  tab = open_tab("/#gearbox.cccccccc.{written_passes(gearbox_order, gradually)}-1x32")
   expect findings_on(tab) == [
     "Why it leaks",
     "Crushed gasket",
@@ -190,8 +187,8 @@ test "too much torque is blamed where it crushed the gasket, and an empty headin
 }
 
 test "the opening says where the weakest spot is, and takes the first of a tie" {
-  pump = written_passes(pump_star, gradually)
-  gearbox = written_passes(gearbox_star, gradually)
+  pump = written_passes(pump_order, gradually)
+  gearbox = written_passes(gearbox_order, gradually)
   (record, verdict, weakest) = each(
     (
       "pump.cccccc.{written_passes([1, 2, 3, 4, 5, 6], gradually)}",
@@ -216,26 +213,26 @@ test "the opening says where the weakest spot is, and takes the first of a tie" 
 }
 
 test "a sealed cover is praised only if nothing was wrong with it" {
-  tab = open_tab("/#pump.cccccc.{written_passes([1, 4, 2, 5, 3, 6], [8, 16, 24, 24, 24])}")
+  tab = open_tab("/#pump.cccccc.{written_passes(pump_order, gradually)}")
   expect tab.is_visible("After 30 clicks, the water pump cover is sealed")
   expect tab.has_text(
     css(".debrief"),
     "needs 12.0 kN all the way round. Its weakest spot had 14.0 kN, between bolts 1 and 2.",
   )
   expect tab.texts(css(".findings h3")) == ["Why it's sealed"]
-  tab.visit("/#pump.cccccc.{written_passes([1, 2, 3, 4, 5, 6], [8, 16, 24, 24, 24])}")
+  tab.visit("/#pump.cccccc.{written_passes([1, 2, 3, 4, 5, 6], gradually)}")
   expect tab.texts(css(".findings :is(h3, h4)"))
     == ["It held, but not by the book", "Pinched gasket"]
 }
 
 test "a seal that's stronger than the book's isn't said to have less to spare" {
-  tab = open_tab("/#gearbox.cccccccc.{written_passes(gearbox_star, [8, 16, 26, 26, 26])}")
+  tab = open_tab("/#gearbox.cccccccc.{written_passes(gearbox_order, [8, 16, 26, 26, 26])}")
   expect tab.has_text(css(".debrief"), "Its weakest spot had 14.9 kN")
   expect findings_on(tab)[..2] == ["It held, but not by the book", "Too much torque"]
-  tab.visit("/#gearbox.cccccccc.{written_passes(gearbox_star, [8, 16, 24, 24])}")
+  tab.visit("/#gearbox.cccccccc.{written_passes(gearbox_order, [8, 16, 24, 24])}")
   expect findings_on(tab)[..2] == ["It held, but not by the book", "Loosened by neighbors"]
   expect findings_on(tab)[2].starts_with("After the click, bolts 1 and 5 lost")
-  tab.visit("/#gearbox.cccccccc.{written_passes(gearbox_star, gradually)}")
+  tab.visit("/#gearbox.cccccccc.{written_passes(gearbox_order, gradually)}")
   expect findings_on(tab) == ["Why it's sealed"]
 }
 

@@ -1,9 +1,8 @@
+import ./by_hand { gradually, pump_order }
 import ./crisscross
 import ./helpers { any_job, clean_part, inspect, joint_after, part_with, passes, pull }
 import ./joint { Step }
 import ./parts { Cover, Part }
-
-const star: List<Int> = [1, 4, 2, 5, 3, 6]
 
 fn all_findings(joint: Joint) -> List<Finding> {
   findings(joint, :why_it_leaks) + findings(joint, :the_rest)
@@ -23,7 +22,7 @@ test "there's nothing to say against the crisscross" {
 }
 
 test "a dirty thread is blamed, and nothing else" {
-  joint = joint_after(part_with(:pump, 3, :gritty), passes(star, [8, 16, 24, 24, 24]))
+  joint = joint_after(part_with(:pump, 3, :gritty), passes(pump_order, gradually))
   expect details(joint) == [
     "The wrench clicked as usual at bolt 3, but friction absorbed 5.4 kN of the clamping force.",
   ]
@@ -39,7 +38,7 @@ test "bolts that were missed are told from those that were left low" {
 test "one hard pass is blamed for pinching and for relaxing" {
   // Bolt 1 leans with 15,000 where 6,500 + 1,666 is safe, and loses 20% twice and 4% twice.
   // Bolt 3 loses nothing, since the only pull after it is straight across.
-  expect details(joint_after(clean_part(:pump), passes(star, [24]))) == [
+  expect details(joint_after(clean_part(:pump), passes(pump_order, [24]))) == [
     "The cover tipped and squeezed the gasket thin at bolts 1 and 2. "
       + "That took up to 5.1 kN from the seal for good.",
     "After the click, bolts 1, 2, 4 and 5 lost up to 7.2 kN as the bolts nearby were pulled.",
@@ -47,7 +46,7 @@ test "one hard pass is blamed for pinching and for relaxing" {
 }
 
 test "a crushed gasket is blamed on the bolt that crushed it" {
-  joint = joint_after(clean_part(:pump), passes(star, [8, 16, 24, 24, 24]) + [pull(6, 32)])
+  joint = joint_after(clean_part(:pump), passes(pump_order, gradually) + [pull(6, 32)])
   expect details(joint) == [
     "Over 18.0 kN flattened the gasket at bolt 6. That took 8.0 kN from the seal for good.",
     "The wrench was set above 24 N·m at bolt 6.",
@@ -55,7 +54,7 @@ test "a crushed gasket is blamed on the bolt that crushed it" {
 }
 
 test "a cover that seals above the specified torque still gets a finding" {
-  joint = joint_after(clean_part(:pump), passes(star, [8, 16, 24, 25, 25]))
+  joint = joint_after(clean_part(:pump), passes(pump_order, [8, 16, 24, 25, 25]))
   expect seal.is_sealed(joint)
   expect findings(joint, :the_rest).map(finding => finding.cause) == [Cause.high]
 }
@@ -67,7 +66,7 @@ test "a leak always gets a finding" (cover: Cover, threads: List<Thread>, steps:
 }
 
 test "a bolt that had full torque before it was backed out isn't said never to have had it" {
-  steps = passes(star, [8, 16, 24, 24, 24]) + [inspect(1), pull(1, 16)]
+  steps = passes(pump_order, gradually) + [inspect(1), pull(1, 16)]
   expect details(joint_after(clean_part(:pump), steps))[0]
     == "The wrench stopped short of 24 N·m in the last tightening of bolt 1."
 }
@@ -104,7 +103,7 @@ test "what the debrief says of the wrench is borne out by the record" (
 
 test "a fault that's under both headings has its own figure under each" {
   part = Part { cover: :pump, threads: [:rusty, :clean, :clean, :gritty, :clean, :clean] }
-  steps = passes(star, [8, 16, 24, 24, 24]) + [pull(4, 33)] + passes(star, [24])
+  steps = passes(pump_order, gradually) + [pull(4, 33)] + passes(pump_order, [24])
   joint = joint_after(part, steps)
   expect findings(joint, :why_it_leaks).map(finding => finding.detail) == [
     "The wrench clicked as usual at bolt 1, but friction absorbed 7.2 kN of the clamping force.",

@@ -1,5 +1,6 @@
 // Short ways to set up a job. Bolts are numbered from 1 here, as they are on the page.
 import random
+import ./by_hand { crisscross_order, gradually }
 import ./assembly { Assembly }
 import ./instruction { Instruction, Order, Pass }
 import ./joint { Joint, Step }
@@ -24,6 +25,8 @@ pub fn brush(number: Int) -> Step { Step { bolt: number - 1, act: :brush } }
 pub fn passes(numbers: [Int], torques: [Int]) -> List<Step> {
   torques.flat_map(torque => numbers.map(number => pull(number, torque)))
 }
+
+pub fn gradual_pulls(cover: Cover) -> List<Step> { passes(crisscross_order(cover), gradually) }
 
 pub fn joint_after(part: Part, steps: [Step]) -> Joint {
   var joint = Joint(part)

@@ -1,3 +1,4 @@
+import ./by_hand { pump_order }
 import ./helpers { any_job, brush, passes }
 import ./parts { Thread }
 
@@ -8,9 +9,8 @@ test "brushing takes just the dirty bolts, in rising order, and each pass has it
     Pass { torque: 40, order: :typed([5, 0, 4, 1, 3, 2]) },
     Pass { torque: 9, order: :circle },
   ]
-  pulls = passes([1, 4, 2, 5, 3, 6], [4])
-    + passes([6, 1, 5, 2, 4, 3], [40])
-    + passes([1, 2, 3, 4, 5, 6], [9])
+  pulls =
+    passes(pump_order, [4]) + passes([6, 1, 5, 2, 4, 3], [40]) + passes([1, 2, 3, 4, 5, 6], [9])
   unbrushed = Instruction { cover: :pump, is_brushed: false, passes: written }
   expect unbrushed.carry_out(part).steps == pulls
   expect Instruction { ..unbrushed, is_brushed: true }.carry_out(part).steps

@@ -1,5 +1,8 @@
 import test_tabs { BrowserTab, css, wait }
-import ./page_helpers { open_bench, pull_bolts, run_leak_test, start_leak_test, written_passes }
+import ./by_hand { pump_order }
+import ./page_helpers {
+  make_passes, open_bench, pull_bolts, run_leak_test, start_leak_test, written_passes,
+}
 
 with test_tabs
 
@@ -7,11 +10,7 @@ fn verdict(tab: BrowserTab) -> List<Text> { tab.texts(css(".verdict > *")) }
 
 test "a cover that's tightened gradually and crosswise is sealed" {
   tab = open_bench("pump.cccccc.")
-  for setting in [8, 16, 24, 24] {
-    tab.click("{setting} N·m")
-    pull_bolts(tab, [1, 4, 2, 5, 3, 6])
-  }
-
+  make_passes(tab, pump_order, [8, 16, 24, 24])
   run_leak_test(tab)
   expect verdict(tab) == [
     "It's sealed",
@@ -21,7 +20,7 @@ test "a cover that's tightened gradually and crosswise is sealed" {
 }
 
 test "bubbles come only from beside the dirty bolt, once the pressure is high enough" {
-  tab = open_bench("pump.ccgccc.{written_passes([1, 4, 2, 5, 3, 6], [8, 16, 24, 24, 24, 24])}")
+  tab = open_bench("pump.ccgccc.{written_passes(pump_order, [8, 16, 24, 24, 24, 24])}")
   start_leak_test(tab)
   wait(2s)
   expect tab.is_visible("Pumping up…") and tab.count(css(".leak")) == 0
@@ -43,11 +42,11 @@ test "a cover that was never tightened leaks everywhere" {
 }
 
 test "a test that's broken off starts again from zero, and judges the latest work" {
-  tab = open_bench("pump.cccccc.{written_passes([1, 4, 2, 5, 3, 6], [8, 16, 24])}")
+  tab = open_bench("pump.cccccc.{written_passes(pump_order, [8, 16, 24])}")
   run_leak_test(tab)
   expect verdict(tab)[0] == "It leaks"
   tab.click("Back to the bench")
-  pull_bolts(tab, [1, 4, 2, 5, 3, 6])
+  pull_bolts(tab, pump_order)
   start_leak_test(tab)
   wait(1s)
   tab.press("escape")

@@ -1,5 +1,6 @@
 import json
 import test_tabs { BrowserTab, css, open_tab }
+import ./by_hand { pump_order }
 import ./page_helpers { open_bench, pull_bolts, test_and_return, written_passes }
 
 with test_tabs
@@ -7,11 +8,11 @@ with test_tabs
 fn cells(tab: BrowserTab) -> List<Text> { tab.texts(css(".logbook tbody td")) }
 
 test "each test is logged once, with the newest first, and other tabs see it" {
-  tab = open_bench("pump.cccccc.{written_passes([1, 4, 2, 5, 3, 6], [8, 16, 24])}")
+  tab = open_bench("pump.cccccc.{written_passes(pump_order, [8, 16, 24])}")
   expect tab.count(css(".logbook")) == 0
   test_and_return(tab)
   test_and_return(tab)
-  pull_bolts(tab, [1, 4, 2, 5, 3, 6])
+  pull_bolts(tab, pump_order)
   test_and_return(tab)
   expect cells(open_tab("/")) == [
     "Water pump", "Sealed", "24", "13.4 kN", "Debrief", "Water pump", "Leaks", "18", "11.0 kN",

@@ -1,8 +1,10 @@
 // Fitting a new gasket, as the learner sees it.
 import test_tabs { BrowserTab, css }
+import ./by_hand { gearbox_order, gradually, pump_order }
 import ./assembly { Assembly }
 import ./page_helpers {
-  advice_on, commentary, open_bench, pull_bolts, test_and_debrief, test_and_return,
+  advice_on, commentary, make_coached_passes, make_passes, open_bench, pull_bolts, test_and_debrief,
+  test_and_return,
 }
 import ./parts { Cover }
 import ./record_text
@@ -15,13 +17,6 @@ const fit = "Fit a new gasket"
 // The page rounds its forces, so the newtons come from the record that it has saved.
 fn saved_job(tab: BrowserTab, cover: Cover) -> Assembly {
   record_text.read(tab.stored(:tab, cover.name) else "") else panic("the job wasn't saved")
-}
-
-fn make_crisscross(tab: BrowserTab, numbers: [Int]) {
-  for setting in [8, 16, 24, 24, 24] {
-    tab.click("{setting} N·m")
-    pull_bolts(tab, numbers)
-  }
 }
 
 // A gearbox with bolt 2 gritty and bolt 5 rusty, pulled once round at 24 N·m and tested.
@@ -67,7 +62,7 @@ test "the dirt is in the same holes under a new gasket" {
 test "a second try is tested on its own pulls, and the first is still in the logbook" {
   tab = open_spoiled_gearbox()
   tab.click(fit)
-  make_crisscross(tab, [1, 5, 3, 7, 2, 6, 4, 8])
+  make_passes(tab, gearbox_order, gradually)
   test_and_return(tab)
   expect seal.weakest_force(saved_job(tab, :gearbox).joint) == 9764
   expect tab.texts(css(".logbook tbody td"))
@@ -96,11 +91,7 @@ test "the coach calls for a new gasket, and then leads the same part to a seal" 
     tab.click("Done")
   }
 
-  for setting in [8, 16, 24, 24, 24] {
-    tab.click("{setting} N·m")
-    for _ in 0..8 { tab.click(css(".bolt.next")) }
-  }
-
+  make_coached_passes(tab)
   expect advice_on(tab) == "That's every pass. Run the leak test."
   test_and_return(tab)
   tab.click(css(".logbook tbody tr:nth-child(1) a"))
@@ -129,7 +120,7 @@ test "a new gasket leaves the wrench, the X-ray and the other covers as they wer
   tab.click(css(".inspector .tab", text: "3"))
   tab.click("Brush it")
   tab.click("Done")
-  make_crisscross(tab, [1, 4, 2, 5, 3, 6])
+  make_passes(tab, pump_order, gradually)
   test_and_debrief(tab)
   expect tab.is_visible("After 30 clicks, the water pump cover is sealed")
   expect tab.has_text(css(".debrief"), "Its weakest spot had 14.0 kN, between bolts 1 and 2.")

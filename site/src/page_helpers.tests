@@ -1,5 +1,6 @@
 // Steps and questions that the page tests share.
 import test_tabs { BrowserTab, css, open_tab, wait }
+import ./by_hand { gradually }
 import ./parts { Cover }
 import ./record_text
 
@@ -18,6 +19,22 @@ pub fn open_bench(record: Str) -> BrowserTab {
 
 pub fn pull_bolts(tab: BrowserTab, numbers: [Int]) {
   for number in numbers { tab.click("Pull bolt {number}") }
+}
+
+// One pass through the bolts at each torque, which has to be one of the wrench's usual settings.
+pub fn make_passes(tab: BrowserTab, numbers: [Int], torques: [Int]) {
+  for torque in torques {
+    tab.click("{torque} N·m")
+    pull_bolts(tab, numbers)
+  }
+}
+
+// The gradual crisscross, pulling whichever bolt the coach points at.
+pub fn make_coached_passes(tab: BrowserTab) {
+  for torque in gradually {
+    tab.click("{torque} N·m")
+    for _ in 0..tab.count(css(".bolt")) { tab.click(css(".bolt.next")) }
+  }
 }
 
 pub fn start_leak_test(tab: BrowserTab) { tab.click("Run the leak test") }

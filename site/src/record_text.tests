@@ -1,3 +1,4 @@
+import ./by_hand { pump_order }
 import ./helpers { any_job, assembled, brush, clean_part, inspect, part_with, passes, pull }
 
 test "a record is written as its size, checksum, cover, threads and steps" {
@@ -40,7 +41,7 @@ test "a damaged record is refused whole" {
 test "a record that's cut short anywhere is refused" {
   text = write(
     each(
-      assembled(clean_part(:pump), passes([1, 4, 2, 5, 3, 6], [8, 16, 24, 24])),
+      assembled(clean_part(:pump), passes(pump_order, [8, 16, 24, 24])),
       assembled(clean_part(:axle), [inspect(12), pull(12, 40)]),
     )
   )

@@ -1,3 +1,4 @@
+import ./by_hand { gradually }
 import ./audit_by_hand
 import ./helpers { any_instruction, written }
 import ./parts { Cover }
@@ -14,7 +15,7 @@ test "nothing mends one circle at full torque, so the gradual crisscross is offe
   cover = each(Cover.pump, Cover.gearbox, Cover.axle)
   offer = offer_for(instruction.once_round(cover))
   expect offer.words() == no_mix_works
-  expect offer.instruction == written(cover, :crisscross, [8, 16, 24, 24, 24], is_brushed: true)
+  expect offer.instruction == written(cover, :crisscross, gradually, is_brushed: true)
   expect Audit(offer.instruction).is_approved() and for_audit(Audit(offer.instruction)) is none
 }
 

@@ -1,12 +1,10 @@
-import ./by_hand
+import ./by_hand { gearbox_order, gradually }
 import ./crisscross
 import ./helpers { any_job, clean_part, inspect, joint_after, part_with, passes, pull }
 import ./joint { Step }
 import ./parts { Cover, Thread, Torque }
 
 const circle: List<Int> = [1, 2, 3, 4, 5, 6, 7, 8]
-const star: List<Int> = [1, 5, 3, 7, 2, 6, 4, 8]
-const gradually: List<Int> = [8, 16, 24, 24, 24]
 
 fn gearbox(steps: [Step]) -> Joint { joint_after(clean_part(:gearbox), steps) }
 
@@ -46,37 +44,41 @@ test "README.md's rules, worked by hand, give the same forces and verdict after 
 }
 
 test "a gradual crisscross seals and leaves the gasket unharmed" {
-  joint = gearbox(passes(star, gradually))
+  joint = gearbox(passes(gearbox_order, gradually))
   expect is_sealed(joint) and weakest_force(joint) == 13_866
   expect joint.damage.all(damage => damage.loss() == 0)
 }
 
 test "without a pass to check them, the bolts that were pulled first leak" {
-  expect not is_sealed(gearbox(passes(star, [8, 16, 24])))
-  expect is_sealed(gearbox(passes(star, [8, 16, 24, 24])))
+  expect not is_sealed(gearbox(passes(gearbox_order, [8, 16, 24])))
+  expect is_sealed(gearbox(passes(gearbox_order, [8, 16, 24, 24])))
 }
 
 test "no number of clicks mends a pinched gasket" {
-  order = each(circle, star)
+  order = each(circle, gearbox_order)
   joint = gearbox(passes(order, List.filled(20, 24)))
   expect joint.forces().all(force => force > 14_900)
   expect not is_sealed(joint)
 }
 
 test "no number of clicks makes up for a dirty thread" {
-  joint =
-    joint_after(part_with(:gearbox, 3, :gritty), passes(star, gradually + List.filled(20, 24)))
+  joint = joint_after(
+    part_with(:gearbox, 3, :gritty),
+    passes(gearbox_order, gradually + List.filled(20, 24)),
+  )
   expect not is_sealed(joint)
 }
 
 test "too much torque crushes the gasket" {
-  joint = gearbox(passes(star, gradually + [32, 32]))
+  joint = gearbox(passes(gearbox_order, gradually + [32, 32]))
   expect joint.damage[7].crushed == (20_000 - 18_000) * 4
   expect not is_sealed(joint)
 }
 
 test "a bolt can come out of a finished cover and go back without harm" {
-  joint = gearbox(passes(star, gradually) + [inspect(3), pull(3, 24)] + passes(star, [24]))
+  joint = gearbox(
+    passes(gearbox_order, gradually) + [inspect(3), pull(3, 24)] + passes(gearbox_order, [24])
+  )
   expect is_sealed(joint) and joint.damage.all(damage => damage.loss() == 0)
 }
 

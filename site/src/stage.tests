@@ -1,7 +1,6 @@
 import test_tabs { BrowserTab, css }
-import ./by_hand
-import ./crisscross
-import ./helpers { assembled }
+import ./by_hand { crisscross_order, pump_order }
+import ./helpers { assembled, pull }
 import ./joint { Step }
 import ./page_helpers { open_bench, pull_bolts, written_passes }
 import ./parts
@@ -81,7 +80,7 @@ test "a pinched gasket leaves a gap under the cover" {
 }
 
 test "a bolt that gains a few newtons isn't said to have clicked without turning" {
-  tab = open_bench("pump.cccccc.{written_passes([1, 4, 2, 5, 3, 6], [8, 16, 24, 24, 24, 24, 24])}")
+  tab = open_bench("pump.cccccc.{written_passes(pump_order, [8, 16, 24, 24, 24, 24, 24])}")
   tab.click("X-ray")
   expect tab.texts(css(".force"))[0] == "14.9"
   pull_bolts(tab, [1])
@@ -96,10 +95,10 @@ test "a click is said not to turn its bolt exactly when it changes no force" {
   tab = open_bench(record_text.write(assembled(part, [])))
   var steps = List<Step>(), idle_clicks = 0
   while idle_clicks < part.cover.bolt_count {
-    for bolt in crisscross.order(part.cover) {
+    for number in crisscross_order(part.cover) {
       before = by_hand.work_out(part, steps)
-      steps.push(Step { bolt, act: :pull(24) })
-      pull_bolts(tab, [bolt + 1])
+      steps.push(pull(number, 24))
+      pull_bolts(tab, [number])
       is_idle = by_hand.work_out(part, steps) == before
       expect page_helpers.commentary(tab).contains("without turning") == is_idle
       if is_idle { idle_clicks += 1 }

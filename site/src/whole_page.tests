@@ -1,7 +1,7 @@
 // No claim covers the handlers or the views, so these follow a job through the whole page.
 import random
 import test_tabs { BrowserTab, css, open_tab, wait }
-import ./by_hand
+import ./by_hand { crisscross_order, rounded_kn }
 import ./crisscross
 import ./helpers { any_job }
 import ./joint { Step }
@@ -19,10 +19,6 @@ type Deed =
   | look_away
 
 type Way = from_loose | spoiled | made_good
-
-fn figures(forces: [Int]) -> List<Text> {
-  forces.map(force => "{force / 1000}.{force % 1000 / 100}")
-}
 
 // Returns the steps that the deed should add to the record.
 fn carry_out(tab: BrowserTab, part: Part, done: [Step], deed: Deed) -> List<Step> {
@@ -92,7 +88,7 @@ test "the bench, the leak test and a shared debrief all agree with README.md's r
   var deeds = session(seed, if way == :made_good { 24 } else { 40 })
   if way == :made_good {
     for _ in 0..3 {
-      deeds.extend(crisscross.order(cover).map(bolt => Deed.click(bolt, 24)))
+      deeds.extend(crisscross_order(cover).map(number => Deed.click(number - 1, 24)))
     }
   }
 
@@ -100,7 +96,7 @@ test "the bench, the leak test and a shared debrief all agree with README.md's r
   tab.click("X-ray")
   for deed in deeds {
     steps.extend(carry_out(tab, part, steps, deed))
-    expect tab.texts(css(".force")) == figures(by_hand.work_out(part, steps).forces)
+    expect tab.texts(css(".force")) == by_hand.work_out(part, steps).forces.map(rounded_kn)
     expect tab.count(css(".steps li")) == steps.size
   }
 
@@ -117,9 +113,9 @@ test "the bench, the leak test and a shared debrief all agree with README.md's r
 
   other = open_tab(tab.address(), browser: "phone")
   other.type("Step", other.attribute("Step", "max") else "")
-  expect other.texts(css(".yours .figure")) == figures(sheet.forces)
+  expect other.texts(css(".yours .figure")) == sheet.forces.map(rounded_kn)
   expect other.texts(css(".badge")) == [if leaks == 0 { "Sealed" } else { "Leaks" }, "Sealed"]
-  weakest = figures(sheet.spots().sorted())[0]
+  weakest = rounded_kn(sheet.spots().sorted()[0])
   expect other.has_text(
     css(".debrief"),
     "Its weakest spot had {weakest} kN, {sheet.weakest_place()}.",
@@ -137,7 +133,7 @@ test "a job of a thousand pulls is kept whole, through a reload and in its link"
   other = open_tab("/#{tab.stored(:tab, "axle") else ""}", browser: "phone")
   other.type("Step", "1001")
   sheet = by_hand.work_out(job.part, steps + [Step { bolt: 0, act: :pull(24) }])
-  expect other.texts(css(".yours .figure")) == figures(sheet.forces)
+  expect other.texts(css(".yours .figure")) == sheet.forces.map(rounded_kn)
 }
 
 test "two tabs that work and test at the same time keep their own records, and both are logged" {
