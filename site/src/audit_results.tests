@@ -5,7 +5,7 @@ import ./helpers { any_instruction }
 import ./instruction { Instruction }
 import ./instruction_text
 import ./page_helpers {
-  audit_verdict, enter_audit, entered, open_audit, open_bench, test_and_debrief, test_and_return,
+  audit_verdict, enter_audit, entered, open_audit, open_bench, open_mixed_axle, test_and_return,
 }
 import ./parts { Cover }
 
@@ -13,13 +13,6 @@ with test_tabs
 
 fn said_of(tab: BrowserTab, part: Str) -> Text {
   "{tab.texts(css(".{part} .badge"))[0]}: {tab.texts(css(".{part} p")).join(" ")}"
-}
-
-fn open_mixed_axle() -> BrowserTab {
-  tab = open_audit(:pump, "Crisscross", [8, 16, 24, 24])
-  tab.type("Order of pass 4", "Circle")
-  tab.type("Cover", "Rear axle, 12 bolts")
-  tab
 }
 
 test "one circle leaks on a clean gearbox, and on every delivery" {
@@ -159,53 +152,10 @@ test "a remedy that does no damage has no warning, before or after it's applied"
   expect tab.is_visible("Approved") and not tab.has_text(css(".results"), "damage")
 }
 
-test "the worst delivery opens its ordinary debrief, and going back shows the same audit" {
-  set_time_limit(2m)
-  tab = open_mixed_axle()
-  (address, screen) = (tab.address(), tab.screen())
-  tab.click("Debrief the worst delivery")
-  expect tab.is_visible("After 48 clicks, the rear axle cover leaks")
-  expect tab.has_text(css(".debrief"), "Its weakest spot had 5.4 kN, under bolt 3.")
-  if each(true, false) { tab.click("Back to the audit") } else { tab.back() }
-  expect tab.address() == address and tab.screen() == screen
-  expect entered(tab) == "axle: 8 crisscross, 16 crisscross, 24 crisscross, 24 circle"
-  tab.click("Debrief the clean part")
-  expect tab.is_visible("After 48 clicks, the rear axle cover is sealed")
-  expect tab.has_text(css(".debrief"), "Its weakest spot had 12.2 kN, between bolts 9 and 10.")
-  tab.reload()
-  tab.back()
-  expect tab.address() == address and tab.screen() == screen
-}
-
 test "a brushed delivery's record starts by brushing its dirty bolts" {
   tab = open_audit(:axle, "Crisscross", [12, 24, 24, 24], is_brushed: true)
   tab.click("Debrief the worst delivery")
   expect tab.address().contains(".axle.rggccccccccc.b1-b2-b3-1x12-7x12-")
-}
-
-test "a debrief that the audit didn't open still leads back to the bench" {
-  tab = open_bench("pump.gccccc.1x24-2x24-3x24-4x24-5x24-6x24")
-  tab.click("Audit an instruction")
-  tab.click("Debrief the worst delivery")
-  worst = tab.address()
-  tab.visit("/#pump.cccccc.1x24")
-  tab.click("Back to the bench")
-  test_and_debrief(tab)
-  expect tab.address() == worst and tab.is_visible("Back to the bench")
-}
-
-test "after a reload, or a visit to the bench, a debrief's button still goes where it says" {
-  tab = open_audit(:pump, "Circle", [24])
-  tab.click("Debrief the clean part")
-  if each(true, false) {
-    tab.reload()
-  } else {
-    tab.click("Try it with the coach")
-    tab.back()
-  }
-
-  tab.click("Back to the bench")
-  expect tab.is_visible("Run the leak test")
 }
 
 test "auditing leaves the bench and the saved leak tests as they were" {

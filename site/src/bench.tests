@@ -1,9 +1,20 @@
 // Nothing that's been done on the bench is lost without a word.
 import test_tabs { BrowserTab, css }
-import ./page_helpers { open_bench, test_and_return }
+import ./page_helpers { look_away, open_bench, test_and_return }
 import ./record_text
 
 with test_tabs
+
+test "a fresh part asks before it scraps any work" {
+  tab = open_bench("gearbox.cccccccc.1x24")
+  tab.click("Take a fresh part")
+  tab.click("Cancel")
+  expect tab.count(css(".click-tag")) == 1
+  tab.click("Take a fresh part")
+  tab.click("Scrap it")
+  tab.reload()
+  expect tab.count(css(".click-tag")) == 0
+}
 
 test "a fresh part asks before it scraps threads that were inspected and brushed" {
   tab = open_bench("pump.cgcccc.i1-i2-b2")
@@ -21,12 +32,13 @@ test "a fresh part asks before it scraps a tested cover that the logbook couldn'
   expect tab.is_visible("Scrap it")
 }
 
-type Deed = pull | inspect | leak_test | look_away | storage_full(Bool)
-type Session = List<Deed> where it.size <= 8
+// Whatever bears on whether the work is saved.
+type Episode = pull | inspect | leak_test | look_away | storage_full(Bool)
+type Session = List<Episode> where it.size <= 8
 
-// Each deed starts and ends with the water pump on the bench.
-fn carry_out(tab: BrowserTab, deed: Deed) {
-  match deed {
+// Each episode starts and ends with the water pump on the bench.
+fn go_through(tab: BrowserTab, episode: Episode) {
+  match episode {
     :pull => tab.click("Pull bolt 1")
     :inspect => {
       tab.click("Inspect the threads")
@@ -34,11 +46,7 @@ fn carry_out(tab: BrowserTab, deed: Deed) {
       tab.click("Done")
     }
     :leak_test => test_and_return(tab)
-    :look_away => {
-      tab.click("Gearbox 8 bolts")
-      tab.click("Pull bolt 2")
-      tab.click("Water pump 6 bolts")
-    }
+    :look_away => look_away(tab, :pump)
     :storage_full(is_full) => tab.set_storage_full(is_full)
   }
 }
@@ -55,9 +63,9 @@ test "after any session, work is scrapped unasked only if it can still be replay
 ) {
   set_time_limit(3m)
   tab = open_bench("pump.gccccc.")
-  for deed in session { carry_out(tab, deed) }
+  for episode in session { go_through(tab, episode) }
   step_count = tab.count(css(".steps li"))
-  is_safe = step_count == 0 or is_in_stored_logbook(tab, step_count)
+  loses_nothing = step_count == 0 or is_in_stored_logbook(tab, step_count)
   if is_for_the_coach {
     tab.visit("/#pump.cccccc.2x24")
     tab.click("Try it with the coach")
@@ -65,7 +73,7 @@ test "after any session, work is scrapped unasked only if it can still be replay
     tab.click("Take a fresh part")
   }
 
-  expect tab.is_visible("Scrap it") != is_safe
+  expect tab.is_visible("Scrap it") != loses_nothing
 }
 
 test "a new gasket asks if the logbook couldn't save the test, and warns if it isn't saved itself" {
@@ -95,9 +103,9 @@ test "after any session, a reload keeps every cover's record, or else it was war
 ) {
   set_time_limit(3m)
   tab = open_bench("pump.gccccc.")
-  for deed in session { carry_out(tab, deed) }
+  for episode in session { go_through(tab, episode) }
   pump = tab.texts(css(".steps li"))
-  gearbox = List<Text>.filled(session.count(deed => deed == :look_away), "2 at 24")
+  gearbox = List<Text>.filled(session.count(episode => episode == :look_away), "2 at 24")
   is_warned = tab.count(css(".record .alert")) == 1
   expect not is_warned or session.has(:storage_full(true))
   tab.reload()

@@ -225,7 +225,7 @@ test "a sealed cover is praised only if nothing was wrong with it" {
     == ["It held, but not by the book", "Pinched gasket"]
 }
 
-test "a seal that's stronger than the book's isn't said to have less to spare" {
+test "a seal with faults held, but not by the book, even if it's stronger than the book's" {
   tab = open_tab("/#gearbox.cccccccc.{written_passes(gearbox_order, [8, 16, 26, 26, 26])}")
   expect tab.has_text(css(".debrief"), "Its weakest spot had 14.9 kN")
   expect findings_on(tab)[..2] == ["It held, but not by the book", "Too much torque"]

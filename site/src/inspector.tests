@@ -1,5 +1,5 @@
 import test_tabs { BrowserTab, css }
-import ./page_helpers { commentary, open_bench, pull_bolts }
+import ./page_helpers { commentary_on, open_bench, pull_bolts }
 
 with test_tabs
 
@@ -22,9 +22,9 @@ test "a dirty thread is found and brushed, and then its bolt turns the full amou
   tab.click("Done")
   expect tab.is_visible("3 of 6 inspected")
   pull_bolts(tab, [2])
-  expect commentary(tab) == "Bolt 2 turned 150° and clicked at 24 N·m."
+  expect commentary_on(tab) == "Bolt 2 turned 150° and clicked at 24 N·m."
   pull_bolts(tab, [3])
-  expect commentary(tab) == "Bolt 3 turned 78° and clicked at 24 N·m."
+  expect commentary_on(tab) == "Bolt 3 turned 78° and clicked at 24 N·m."
 }
 
 test "looking through the bolts never loosens a tight one unasked" {

@@ -3,8 +3,8 @@ import test_tabs { BrowserTab, css }
 import ./by_hand { gearbox_order, gradually, pump_order }
 import ./assembly { Assembly }
 import ./page_helpers {
-  advice_on, commentary, make_coached_passes, make_passes, open_bench, pull_bolts, test_and_debrief,
-  test_and_return,
+  advice_on, commentary_on, make_coached_passes, make_passes, open_bench, pull_bolts,
+  test_and_debrief, test_and_return,
 }
 import ./parts { Cover }
 import ./record_text
@@ -36,7 +36,7 @@ test "a new gasket has no clicks, tags, force or damage, and inspects no thread"
   expect tab.is_visible("0 clicks") and tab.is_visible("0 of 8 inspected")
   expect tab.texts(css(".force")) == List<Text>.filled(8, "0.0")
   expect tab.count(css(".scar")) == 0 and tab.count(css(".change")) == 0
-  expect commentary(tab) == "Press a bolt to pull it until the wrench clicks."
+  expect commentary_on(tab) == "Press a bolt to pull it until the wrench clicks."
   expect tab.is_disabled(fit)
   tab.click("X-ray")
   expect tab.count(css(".click-tag")) == 0
@@ -189,12 +189,6 @@ test "the keys still work once the button has turned itself off" {
   if not is_tested { tab.click("Fit it") }
   tab.press("4")
   expect tab.texts(css(".steps li")) == ["4 at 24"]
-}
-
-test "the help mentions the button" {
-  tab = open_bench("pump.cccccc.")
-  tab.click("How it works")
-  expect tab.has_text(css(".help"), "“{fit}” starts a new try on the same part")
 }
 
 test "the button fits a phone, and shows with the leak test's on a laptop without scrolling" {

@@ -37,6 +37,13 @@ pub fn make_coached_passes(tab: BrowserTab) {
   }
 }
 
+// Pulls bolt 2 of another cover, which is the gearbox if this is the pump, and comes back.
+pub fn look_away(tab: BrowserTab, cover: Cover) {
+  tab.click(if cover == :pump { "Gearbox 8 bolts" } else { "Water pump 6 bolts" })
+  tab.click("Pull bolt 2")
+  tab.click("{cover.title} {cover.bolt_count} bolts")
+}
+
 pub fn start_leak_test(tab: BrowserTab) { tab.click("Run the leak test") }
 
 // It leaves the verdict showing.
@@ -55,7 +62,7 @@ pub fn test_and_debrief(tab: BrowserTab) {
   tab.click("See why")
 }
 
-pub fn commentary(tab: BrowserTab) -> Text { tab.texts(css(".commentary")).join("") }
+pub fn commentary_on(tab: BrowserTab) -> Text { tab.texts(css(".commentary")).join("") }
 
 pub fn advice_on(tab: BrowserTab) -> Text { tab.texts(css(".advice")).join("") }
 
@@ -116,4 +123,12 @@ pub fn entered(tab: BrowserTab) -> Text {
 
 pub fn audit_verdict(tab: BrowserTab) -> Text {
   tab.texts(css(".results [role=status] > :not(.damage)")).join(": ")
+}
+
+// Its clean part seals, and all of its deliveries leak.
+pub fn open_mixed_axle() -> BrowserTab {
+  tab = open_audit(:pump, "Crisscross", [8, 16, 24, 24])
+  tab.type("Order of pass 4", "Circle")
+  tab.type("Cover", "Rear axle, 12 bolts")
+  tab
 }

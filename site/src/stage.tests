@@ -2,11 +2,32 @@ import test_tabs { BrowserTab, css }
 import ./by_hand { crisscross_order, pump_order }
 import ./helpers { assembled, pull }
 import ./joint { Step }
-import ./page_helpers { open_bench, pull_bolts, written_passes }
+import ./page_helpers { commentary_on, open_bench, pull_bolts, written_passes }
 import ./parts
 import ./record_text
 
 with test_tabs
+
+test "a bolt that has clicked turns again once its neighbor is tight" {
+  tab = open_bench("gearbox.cccccccc.")
+  pull_bolts(tab, [1])
+  expect commentary_on(tab) == "Bolt 1 turned 150° and clicked at 24 N·m."
+  pull_bolts(tab, [1])
+  expect commentary_on(tab) == "Bolt 1 clicked at 24 N·m without turning."
+  pull_bolts(tab, [2, 1])
+  expect commentary_on(tab) == "Bolt 1 turned 33° and clicked at 24 N·m."
+}
+
+test "each bolt is tagged with the highest setting that it clicked at" {
+  tab = open_bench("pump.cccccc.")
+  tab.click("8 N·m")
+  pull_bolts(tab, [1, 4])
+  tab.type("Torque", "19")
+  pull_bolts(tab, [4])
+  tab.click("16 N·m")
+  pull_bolts(tab, [4])
+  expect tab.texts(css(".click-tag")) == ["✓ 8", "✓ 19"]
+}
 
 test "the forces are hidden until the X-ray shows what each pull gives and takes" {
   tab = open_bench("pump.ccgccc.")
@@ -85,7 +106,7 @@ test "a bolt that gains a few newtons isn't said to have clicked without turning
   expect tab.texts(css(".force"))[0] == "14.9"
   pull_bolts(tab, [1])
   expect tab.texts(css(".force"))[0] == "15.0"
-  expect page_helpers.commentary(tab) == "Bolt 1 turned less than 1° and clicked at 24 N·m."
+  expect commentary_on(tab) == "Bolt 1 turned less than 1° and clicked at 24 N·m."
 }
 
 // Each pass gains less than the one before, so these go through every size of gain down to none.
@@ -100,7 +121,7 @@ test "a click is said not to turn its bolt exactly when it changes no force" {
       steps.push(pull(number, 24))
       pull_bolts(tab, [number])
       is_idle = by_hand.work_out(part, steps) == before
-      expect page_helpers.commentary(tab).contains("without turning") == is_idle
+      expect commentary_on(tab).contains("without turning") == is_idle
       if is_idle { idle_clicks += 1 }
     }
   }

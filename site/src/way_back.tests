@@ -3,7 +3,7 @@ import random
 import test_tabs { BrowserTab, css }
 import ./instruction
 import ./instruction_text
-import ./page_helpers { entered, open_bench, test_and_debrief }
+import ./page_helpers { entered, open_audit, open_bench, open_mixed_axle, test_and_debrief }
 
 with test_tabs
 
@@ -88,6 +88,49 @@ test "the audit's button leads to the audit from an earlier showing of the same 
   for _ in 0..2 { tab.back() }
   tab.click("Back to the audit")
   expect entered(tab) == "pump: 24 circle"
+}
+
+test "the worst delivery opens its ordinary debrief, and going back shows the same audit" {
+  set_time_limit(2m)
+  tab = open_mixed_axle()
+  (address, screen) = (tab.address(), tab.screen())
+  tab.click("Debrief the worst delivery")
+  expect tab.is_visible("After 48 clicks, the rear axle cover leaks")
+  expect tab.has_text(css(".debrief"), "Its weakest spot had 5.4 kN, under bolt 3.")
+  if each(true, false) { tab.click("Back to the audit") } else { tab.back() }
+  expect tab.address() == address and tab.screen() == screen
+  expect entered(tab) == "axle: 8 crisscross, 16 crisscross, 24 crisscross, 24 circle"
+  tab.click("Debrief the clean part")
+  expect tab.is_visible("After 48 clicks, the rear axle cover is sealed")
+  expect tab.has_text(css(".debrief"), "Its weakest spot had 12.2 kN, between bolts 9 and 10.")
+  tab.reload()
+  tab.back()
+  expect tab.address() == address and tab.screen() == screen
+}
+
+test "a debrief that the audit didn't open still leads back to the bench" {
+  tab = open_bench("pump.gccccc.1x24-2x24-3x24-4x24-5x24-6x24")
+  tab.click("Audit an instruction")
+  tab.click("Debrief the worst delivery")
+  worst = tab.address()
+  tab.visit("/#pump.cccccc.1x24")
+  tab.click("Back to the bench")
+  test_and_debrief(tab)
+  expect tab.address() == worst and tab.is_visible("Back to the bench")
+}
+
+test "after a reload, or a visit to the bench, a debrief's button still goes where it says" {
+  tab = open_audit(:pump, "Circle", [24])
+  tab.click("Debrief the clean part")
+  if each(true, false) {
+    tab.reload()
+  } else {
+    tab.click("Try it with the coach")
+    tab.back()
+  }
+
+  tab.click("Back to the bench")
+  expect tab.is_visible("Run the leak test")
 }
 
 test "going back to work that couldn't be saved keeps it, and doesn't ask to leave" {

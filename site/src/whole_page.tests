@@ -5,12 +5,13 @@ import ./by_hand { crisscross_order, rounded_kn }
 import ./crisscross
 import ./helpers { any_job }
 import ./joint { Step }
-import ./page_helpers { open_bench, run_leak_test, start_leak_test }
+import ./page_helpers { look_away, open_bench, run_leak_test, start_leak_test }
 import ./parts { Cover, Part, Position, Torque }
 import ./record_text
 
 with test_tabs
 
+// Each way of changing a force, and the interruptions that mustn't change one.
 type Deed =
   | click(Position, Torque)
   | press(Position, Torque)
@@ -21,7 +22,7 @@ type Deed =
 type Way = from_loose | spoiled | made_good
 
 // Returns the steps that the deed should add to the record.
-fn carry_out(tab: BrowserTab, part: Part, done: [Step], deed: Deed) -> List<Step> {
+fn act_out(tab: BrowserTab, part: Part, done: [Step], deed: Deed) -> List<Step> {
   cover = part.cover
   match deed {
     :click(position, setting) | :press(position, setting) => {
@@ -49,11 +50,7 @@ fn carry_out(tab: BrowserTab, part: Part, done: [Step], deed: Deed) -> List<Step
       tab.reload()
       tab.click("X-ray")
     }
-    :look_away => {
-      tab.click(if cover == :pump { "Gearbox 8 bolts" } else { "Water pump 6 bolts" })
-      tab.click("Pull bolt 1")
-      tab.click("{cover.title} {cover.bolt_count} bolts")
-    }
+    :look_away => look_away(tab, cover)
   }
 
   []
@@ -95,7 +92,7 @@ test "the bench, the leak test and a shared debrief all agree with README.md's r
   tab = open_bench(record_text.write(any_job(cover, threads, steps)))
   tab.click("X-ray")
   for deed in deeds {
-    steps.extend(carry_out(tab, part, steps, deed))
+    steps.extend(act_out(tab, part, steps, deed))
     expect tab.texts(css(".force")) == by_hand.work_out(part, steps).forces.map(rounded_kn)
     expect tab.count(css(".steps li")) == steps.size
   }
