@@ -51,6 +51,7 @@ def back_from_a_later_visit(browser):
     tab.go(-1)
     tab.go(-1)
     expect(bench(tab), (PUMP, at_24(2)))
+    expect(tab.texts(".commentary"), ["Press a bolt to pull it until the wrench clicks."])
     expect(record_of(tab, GEARBOX), at_24(1, 5, 3, 7))
     pull(tab, 2)
     tab.reload()

@@ -152,6 +152,26 @@ test "a remedy that does no damage has no warning, before or after it's applied"
   expect tab.is_visible("Approved") and not tab.has_text(css(".results"), "damage")
 }
 
+test "a typed circle that leaks at one spot is mended by its order, and Back undoes that" {
+  tab = open_audit(:gearbox, "8 7 6 5 4 3 2 1", gradually, is_brushed: true)
+  expect audit_verdict(tab) == "Not approved: 56 of 56 deliveries leak."
+  expect warnings(tab) == [of_this("2.0")]
+  expect tab.texts(css(".leak-tag")).join(" ") == "0 0 0 0 0 0 0 0 0 0 0 56 0 0 0 0"
+  expect tab.attribute(css(".leak-map svg"), "aria-label")
+    == "Deliveries that leak: 56 between bolts 6 and 7"
+  for part in ["clean", "worst"] {
+    expect said_of(tab, part).ends_with("Its weakest spot has 11.8 kN, between bolts 6 and 7.")
+  }
+
+  expect offer_on(tab) == "To get it approved, use the crisscross order in every pass."
+  tab.click("Apply the remedy")
+  expect audit_verdict(tab) == "Approved: 0 of 56 deliveries leak."
+  tab.back()
+  for pass in 1..=5 {
+    expect tab.value("Bolts of pass {pass}") == "8, 7, 6, 5, 4, 3, 2, 1"
+  }
+}
+
 test "a brushed delivery's record starts by brushing its dirty bolts" {
   tab = open_audit(:axle, "Crisscross", [12, 24, 24, 24], is_brushed: true)
   tab.click("Debrief the worst delivery")

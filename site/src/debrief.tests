@@ -1,5 +1,5 @@
 import test_tabs { BoundingBox, BrowserTab, css, open_tab, wait }
-import ./by_hand { gearbox_order, gradually, pump_order }
+import ./by_hand { axle_order, gearbox_order, gradually, pump_order }
 import ./helpers { any_instruction }
 import ./instruction
 import ./page_helpers { open_bench, pull_bolts, test_and_debrief, written_passes }
@@ -184,6 +184,41 @@ test "too much torque is blamed where it crushed the gasket, and an empty headin
     "Too much torque",
     "The wrench was set above 24 N·m at bolt 1.",
   ]
+}
+
+test "touching up a finished cover that has three bolts out pinches the gasket for good" {
+  tab = open_bench("pump.cccccc.{written_passes(pump_order, gradually)}-i3-i4-i5")
+  pull_bolts(tab, [1])
+  test_and_debrief(tab)
+  expect tab.is_visible("After 31 clicks, the water pump cover leaks")
+  expect tab.has_text(css(".debrief"), "Its weakest spot had 0.0 kN, between bolts 3 and 4.")
+  expect findings_on(tab) == [
+    "Why it leaks",
+    "Left loose",
+    "Nothing was clamping at bolts 3, 4 and 5.",
+    "Pinched gasket",
+    "The cover tipped and squeezed the gasket thin at bolts 1, 2 and 6. "
+      + "That took up to 13.8 kN from the seal for good.",
+  ]
+}
+
+test "an unbrushed crisscross leaks, beside the same part that's been brushed and sealed" {
+  tab = open_bench("axle.cgccccrccccg.{written_passes(axle_order, gradually)}")
+  test_and_debrief(tab)
+  expect tab.is_visible("After 60 clicks, the rear axle cover leaks")
+  expect tab.has_text(css(".debrief"), "Its weakest spot had 9.3 kN, under bolt 7.")
+  expect findings_on(tab) == [
+    "Why it leaks",
+    "Dirty threads",
+    "The wrench clicked as usual at bolts 2, 7 and 12, "
+      + "but friction absorbed up to 7.2 kN of the clamping force.",
+  ]
+  tab.type("Step", "60")
+  yours = tab.texts(css(".yours .figure"))
+  expect [2, 7, 12].map(number => yours[number - 1]) == ["9.1", "6.6", "9.6"]
+  expect tab.texts(css(".badge")) == ["Leaks", "Sealed"]
+  expect tab.texts(css(".model .figure")).chunks(3).map(three => three.join(" "))
+    == List<Text>.filled(4, "13.7 14.4 15.0")
 }
 
 test "the opening says where the weakest spot is, and takes the first of a tie" {

@@ -181,6 +181,23 @@ test "a new gasket asks before it loses pulls that aren't in a saved leak test" 
   expect tab.texts(css(".steps li")) == ["saw 1"]
 }
 
+test "a try that repeats an earlier one shares its saved leak test, and brings that to the top" {
+  tab = open_bench("gearbox.cccccccc.")
+  pull_bolts(tab, [1, 5])
+  test_and_return(tab)
+  tab.click(fit)
+  pull_bolts(tab, [2])
+  test_and_return(tab)
+  tab.click(fit)
+  pull_bolts(tab, [1, 5])
+  tab.click(fit)
+  expect not tab.is_visible("Fit it") and tab.is_visible("0 clicks")
+  expect tab.texts(css(".logbook tbody td:nth-child(3)")) == ["1", "2"]
+  pull_bolts(tab, [1, 5])
+  test_and_return(tab)
+  expect tab.texts(css(".logbook tbody td:nth-child(3)")) == ["2", "1"]
+}
+
 test "the keys still work once the button has turned itself off" {
   tab = open_bench("pump.cccccc.1x24")
   is_tested = each(false, true)

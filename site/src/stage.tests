@@ -18,6 +18,20 @@ test "a bolt that has clicked turns again once its neighbor is tight" {
   expect commentary_on(tab) == "Bolt 1 turned 33° and clicked at 24 N·m."
 }
 
+test "a pull is spoken of through a change of setting, but not after anything else" {
+  tab = open_bench("pump.cccccc.")
+  pull_bolts(tab, [1])
+  tab.click("8 N·m")
+  expect commentary_on(tab) == "Bolt 1 turned 150° and clicked at 24 N·m."
+  presses: List<Text> = each(
+    ["Gearbox 8 bolts", "Water pump 6 bolts"],
+    ["Inspect the threads", "Back it out", "Done"],
+    ["Take a fresh part", "Scrap it"],
+  )
+  for label in presses { tab.click(label) }
+  expect commentary_on(tab) == "Press a bolt to pull it until the wrench clicks."
+}
+
 test "each bolt is tagged with the highest setting that it clicked at" {
   tab = open_bench("pump.cccccc.")
   tab.click("8 N·m")
