@@ -17,6 +17,7 @@ import ./record_text
 import ./sound
 import ./stage { Stage }
 import ./toolbox { Toolbox }
+import ./work
 
 const config = site.Config { base: "./" }
 
@@ -28,7 +29,8 @@ view Page() {
   <div class="page dark" on.keydown={if @record.is_empty() { keys.press(event) }}>
     <Masthead/>
     if @record.is_empty() {
-      <Bench key={bench.catch_up_count}/>
+      // A new key closes the bench's dialogs, which would be about work that has since changed.
+      <Bench key={work.catch_up_count}/>
     } else if record_text.read(@record) is some(job) {
       <Debrief key={@record} job={job} is_known_whole={record_text.is_known_whole(@record)}/>
     } else if instruction_text.read(@record) is some(addressed) {
@@ -71,7 +73,7 @@ view Bench() {
       id="covers"
       aria-label="Covers"
       items={Cover.all}
-      selected={bench.cover}
+      selected={work.cover}
       on.select={bench.choose_cover(value)}
     >
       view label(cover) {

@@ -6,10 +6,11 @@ import ./bench
 import ./joint { Bolt }
 import ./parts { Position, Thread }
 import ./thread_picture { ThreadPicture }
+import ./work
 
 pub view Inspector(on.close) {
   var position: Position = 0
-  live bolts = bench.job.joint.bolts
+  live bolts = work.job.joint.bolts
 
   // A finger-tight bolt comes out as soon as it's chosen. A tight one waits to be asked for.
   fn look_at(chosen: Position) {
@@ -43,7 +44,7 @@ pub view Inspector(on.close) {
         id="next-bolt"
         class="primary"
         autofocus
-        on.click={look_at(bench.cover.next(@position))}
+        on.click={look_at(work.cover.next(@position))}
       >
         "Next bolt"
         <Icon name={icons.arrow_right}/>
@@ -55,7 +56,7 @@ pub view Inspector(on.close) {
 fn needs_attention(bolt: Bolt) -> Bool { not bolt.is_inspected or bolt.thread != :clean }
 
 view Specimen(position: Position) {
-  live bolt = bench.job.joint.bolts[position]
+  live bolt = work.job.joint.bolts[position]
 
   if @bolt.is_tightened() {
     <div class="lens"><p>"This bolt is tight, so its thread is hidden in the housing."</p></div>
@@ -73,7 +74,7 @@ view Specimen(position: Position) {
   } else {
     <div class="lens">
       <ThreadPicture
-        dirt={bench.job.part.threads[position]}
+        dirt={work.job.part.threads[position]}
         is_brushed={@bolt.thread == :clean}
         seed={position}
       />

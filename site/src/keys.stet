@@ -2,6 +2,7 @@
 import widgets/shortcuts { Command }
 import ./bench
 import ./parts { Position }
+import ./work
 
 pub type Key = pull(Position) | set(Int) | adjust(Int) | x_ray
 
@@ -18,7 +19,7 @@ pub const tool_commands: List<Command<Key>> = [
 
 var listener = shortcuts.Listener()
 
-live bolt_commands = List.filled_by(bench.cover.bolt_count, i => {
+live bolt_commands = List.filled_by(work.cover.bolt_count, i => {
   Command { id: Key.pull(i), label: "Pull bolt {i + 1}", keys: bolt_keys[i] }
 })
 
@@ -30,7 +31,7 @@ pub fn press(event: KeyEvent) {
   match pressed {
     :pull(bolt) => bench.pull(bolt)
     :set(torque) => bench.set_torque(torque)
-    :adjust(change) => bench.set_torque(bench.torque + change)
+    :adjust(change) => bench.set_torque(work.torque + change)
     :x_ray => bench.show_forces(not bench.shows_forces)
   }
 }

@@ -6,6 +6,7 @@ import ./joint { Bolt, Joint }
 import ./parts { Cover, Position }
 import ./ring
 import ./units
+import ./work
 import ./wrench { WrenchShape }
 import ./x_ray { XRay }
 
@@ -17,9 +18,9 @@ pub view Stage() {
       <Switch label="X-ray" is_on={bench.shows_forces} on.flip={bench.show_forces(value)}/>
     </header>
     if bench.advice is some(advice) { <p class="advice" role="status">{advice.words()}</p> }
-    <Plan key={bench.cover.name} joint={bench.job.joint}/>
+    <Plan key={work.cover.name} joint={work.job.joint}/>
     <div class="key" class.is-on={bench.shows_forces}><x_ray.Legend/></div>
-    <EdgeView joint={bench.job.joint}/>
+    <EdgeView joint={work.job.joint}/>
   </section>
 }
 

@@ -5,10 +5,6 @@
 // no such fault, so once the page has been left, the tab keeps a spare there to put its own right.
 import json { Json }
 import page
-import ./parts { Cover }
-
-// Other pages of the same site share the tab's storage, and their keys are left alone.
-const own_keys: List<Text> = Cover.all.map(cover => "{cover.name}") + ["cover", "torque"]
 
 const stamp_key = "stamp"
 const showing_prefix = "showing/"
@@ -21,38 +17,56 @@ const spare_lifetime = 24h
 data Stamp is Json { tab_id: Text, revision: Int = 0 }
 data Spare is Json { revision: Int, written_at: Moment, values: Map<Text, Text> }
 
-// Each visit has a key of its own, since one may appear before the last has heard that it's left.
-var showing_key = showing_prefix + page.uuid()
-
-// The values as this visit last saw them.
-var known = values()
-
 pub fn get(key: Str) -> Text? { Storage.get(:tab, key) }
 
-// Returns false if the browser refuses.
-pub fn set(key: Str, value: Str) -> Bool {
-  require own_keys.has(key)
+// Keeps these keys the same in all of the tab's visits. Other pages of the same site share the
+// tab's storage, and their keys are left alone.
+//
+// Back and Forward can bring the page back just as it was left, after another visit has worked on.
+// `on.outside_change` is then told which keys that visit changed.
+pub helper shared_keys(keys: List<Text>, on.outside_change: List<Text>) {
+  // Each visit has a key of its own, since one may appear before the last has heard that it's left.
+  var showing_key = showing_prefix + page.uuid()
 
-  if not Storage.set(:tab, key, value) { return false }
-  @known[key] = value
-  if stamp() is some(last) {
-    next = if later_spare() is none {
-      Stamp { ..last, revision: last.revision + 1 }
-    } else {
-      new_stamp()
-    }
+  // The values as this visit last saw them.
+  var known = values_of(keys)
 
-    spare = Spare { revision: next.revision, written_at: Clock.now(), values: values() }
-    _ = Storage.set(:local, spare_prefix + next.tab_id, json.encode(spare))
-    put_stamp(next)
+  // Returns false if the browser refuses.
+  pub fn set(key: Str, value: Str) -> Bool {
+    if not write(keys, key, value) { return false }
+    @known[key] = value
+    true
   }
 
-  true
+  task come_and_go {
+    part_from_any_original()
+    loop {
+      changed = arrive()
+      if not changed.is_empty() { on.outside_change(changed) }
+      await Window.wait_for(["pagehide"])
+      leave()
+      await Window.wait_for(["pageshow"])
+    }
+  }
+
+  // Brings the tab's storage up to date, and returns the keys that other visits have changed.
+  fn arrive() -> List<Text> {
+    _ = Storage.set(:tab, @showing_key, "")
+    take_up_later_spare()
+    clear_old_spares()
+    before = replace(edit @known, values_of(keys))
+    @known.keys().filter(key => @known.get(key) != before.get(key))
+  }
+
+  fn leave() {
+    _ = Storage.set(:tab, @showing_key, none)
+    if stamp() is none or later_spare() is not none { put_stamp(new_stamp()) }
+  }
 }
 
 // If the page loads while another visit is showing, this tab is a duplicate of that one's, and
 // mustn't share its spare.
-pub fn start() {
+fn part_from_any_original() {
   for key in Storage.keys(:tab) {
     if key.starts_with(showing_prefix) {
       _ = Storage.set(:tab, key, none)
@@ -61,27 +75,38 @@ pub fn start() {
   }
 }
 
-// Brings the tab's storage up to date, and returns the keys that other visits have changed.
-pub fn arrive() -> List<Text> {
-  _ = Storage.set(:tab, @showing_key, "")
+fn write(keys: [Text], key: Str, value: Str) -> Bool {
+  require keys.has(key)
+
+  if not Storage.set(:tab, key, value) { return false }
+  write_spare(keys)
+  true
+}
+
+// A tab has no stamp until it first leaves the page, and needs no spare until then.
+fn write_spare(keys: [Text]) {
+  last = stamp() else return
+  next = if later_spare() is none {
+    Stamp { ..last, revision: last.revision + 1 }
+  } else {
+    new_stamp()
+  }
+
+  spare = Spare { revision: next.revision, written_at: Clock.now(), values: values_of(keys) }
+  _ = Storage.set(:local, spare_prefix + next.tab_id, json.encode(spare))
+  put_stamp(next)
+}
+
+fn take_up_later_spare() {
   if stamp() is some(last) and later_spare() is some(spare) {
     for key, value in spare.values { _ = Storage.set(:tab, key, value) }
     put_stamp(Stamp { ..last, revision: spare.revision })
   }
-
-  clear_old_spares()
-  before = replace(edit @known, values())
-  @known.keys().filter(key => @known.get(key) != before.get(key))
 }
 
-pub fn leave() {
-  _ = Storage.set(:tab, @showing_key, none)
-  if stamp() is none or later_spare() is not none { put_stamp(new_stamp()) }
-}
-
-fn values() -> Map<Text, Text> {
+fn values_of(keys: [Text]) -> Map<Text, Text> {
   var found = Map<Text, Text>()
-  for key in own_keys {
+  for key in keys {
     if get(key) is some(value) { found[key] = value }
   }
 
