@@ -3,35 +3,49 @@ import browser
 import router
 import ./instruction_text
 
-// An audit, and the debrief that it opened.
+// An audit, with any edits that it's had since, and the debrief that it opened.
 data Detour { audit: Text, debrief: Text }
 
-// These are fragments, and the bench's is empty.
-var showing = router.fragment()
-var previous: Text? = none
-var detour: Detour? = none
+// How this visit came to the screen that's showing. Each screen is named by its address's fragment,
+// and the bench's is empty. Only the latest detour is remembered.
+data Journey { showing: Text, previous: Text = "", detour: Detour? = none }
 
-pub live is_from_an_audit =
-  @detour?.debrief == @showing and instruction_text.read(@previous else "") is not none
+// A debrief leads back to an audit if that audit opened it, and the step to it was from an audit.
+// The same debrief leads to the bench if it's reached from anywhere else, or reloaded.
+fn Journey.audit_to_return_to(self) -> Text? {
+  detour = try @detour
+  if detour.debrief != @showing or instruction_text.read(@previous) is none { return none }
+  detour.audit
+}
 
-task follow_the_address {
-  restart on router.fragment()
-
-  if router.fragment() == @showing { return }
-  @previous = replace(edit @showing, router.fragment())
+fn Journey.move_to(edit self, screen: Str, arrival: router.Arrival) {
+  if screen == @showing { return }
+  @previous = replace(edit @showing, screen)
 
   // Editing an audit replaces its address.
-  if router.arrival == :replaced and edit @detour is some(detour) and @previous == detour.audit {
+  if arrival == :replaced and edit @detour is some(detour) and @previous == detour.audit {
     detour.audit = @showing
   }
 }
 
-pub fn leave_audit_for(record: Str) { @detour = Detour { audit: @showing, debrief: record } }
+var journey = Journey { showing: router.fragment() }
+
+pub live is_from_an_audit = @journey.audit_to_return_to() is not none
+
+task note_each_move {
+  restart on router.fragment()
+
+  @journey.move_to(router.fragment(), router.arrival)
+}
+
+pub fn leave_audit_for(record: Str) {
+  @journey.detour = Detour { audit: @journey.showing, debrief: record }
+}
 
 // Goes to that audit, or else to the bench. That's a step Back only if it's what is behind this
 // screen, which needn't be the previous one. `router.return_to` doesn't compare fragments.
 pub fn go() {
-  wanted = if @is_from_an_audit and @detour is some(detour) { detour.audit } else { "" }
+  wanted = @journey.audit_to_return_to() else ""
   if entry_behind() is some(entry)
       and entry.url is some(url)
       and (url.cut('#').1 else "") == wanted {
