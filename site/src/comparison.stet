@@ -2,9 +2,9 @@
 import icons { Icon }
 import viewport
 import ./assembly { Assembly }
-import ./crisscross
 import ./force_bars { ForceBars }
 import ./history_chart { HistoryChart, Scale }
+import ./instruction
 import ./playback { Frame }
 import ./result_badge { ResultBadge }
 import ./ring
@@ -22,7 +22,7 @@ live is_narrow = viewport.width < 544
 
 pub view Comparison(job: Assembly) {
   live yours = playback.frames(job)
-  live model = playback.frames(crisscross.assemble(job.part))
+  live model = playback.frames(instruction.by_the_book(job.part.cover).carry_out(job.part))
   live scale = history_chart.scale_for(@yours, @model, if @is_narrow { :narrow } else { :wide })
   live last = @scale.steps
   var frame = 0

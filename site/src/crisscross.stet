@@ -1,18 +1,18 @@
-// The gradual crisscross, which the debrief holds up beside the learner's own sequence.
-import ./assembly { Assembly }
+// The gradual crisscross's passes and order, which the coach teaches. To carry it out on a part,
+// use `instruction.by_the_book`.
 import ./joint { Joint, Step }
-import ./parts { Cover, Part, Position, Torque }
+import ./parts { Cover, Position, Torque }
 
-pub data Pass { torque: Torque, purpose: Text }
+pub data GradualPass { torque: Torque, purpose: Text }
 pub data Pull { pass: Int, bolt: Position, torque: Torque }
 
 // The last two passes put back what each bolt has lost to its neighbors.
-pub const passes: List<Pass> = [
-  Pass { torque: 8, purpose: "seat the gasket" },
-  Pass { torque: 16, purpose: "bring it down level" },
-  Pass { torque: 24, purpose: "reach full torque" },
-  Pass { torque: 24, purpose: "put back what was lost" },
-  Pass { torque: 24, purpose: "even it out" },
+pub const passes: List<GradualPass> = [
+  GradualPass { torque: 8, purpose: "seat the gasket" },
+  GradualPass { torque: 16, purpose: "bring it down level" },
+  GradualPass { torque: 24, purpose: "reach full torque" },
+  GradualPass { torque: 24, purpose: "put back what was lost" },
+  GradualPass { torque: 24, purpose: "even it out" },
 ]
 
 // Each bolt is followed by the one across from it, and each pair is far from the last.
@@ -34,17 +34,6 @@ pub fn pulls(cover: Cover) -> List<Pull> {
 }
 
 pub fn Pull.step(self) -> Step { Step { bolt: @bolt, act: :pull(@torque) } }
-
-// The same part, with its dirty threads brushed first.
-pub fn assemble(part: Part) -> Assembly {
-  var job = Assembly(part)
-  for bolt, thread in part.threads {
-    if thread != :clean { job.perform(Step { bolt, act: :brush }) }
-  }
-
-  for pull in pulls(part.cover) { job.perform(pull.step()) }
-  job
-}
 
 // What would come of backing out and brushing every bolt, and then making every pass.
 pub fn redone(joint: Joint) -> Joint {

@@ -1,4 +1,4 @@
-import ./helpers { any_job }
+import ./helpers { any_job, model_job }
 import ./parts { Thread }
 import ./seal
 
@@ -12,7 +12,7 @@ test "the crisscross seals any part, evenly and without harm" (
   cover: Cover,
   threads: List<Thread>,
 ) {
-  joint = assemble(any_job(cover, threads, []).part).joint
+  joint = model_job(any_job(cover, threads, []).part).joint
   expect seal.is_sealed(joint)
   expect joint.forces().all(force => 13_500 <= force <= 15_000)
   expect joint.damage.all(damage => damage.loss() == 0)
@@ -24,6 +24,6 @@ test "redoing any job gives the forces of a job by the book, and leaves the gask
   steps: List<Step>,
 ) {
   job = any_job(cover, threads, steps)
-  expect redone(job.joint).forces() == assemble(job.part).joint.forces()
+  expect redone(job.joint).forces() == model_job(job.part).joint.forces()
   expect redone(job.joint).damage == job.joint.damage
 }

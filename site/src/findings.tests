@@ -1,6 +1,5 @@
 import ./by_hand { gradually, pump_order }
-import ./crisscross
-import ./helpers { any_job, clean_part, inspect, joint_after, part_with, passes, pull }
+import ./helpers { any_job, clean_part, inspect, joint_after, model_job, part_with, passes, pull }
 import ./joint { Step }
 import ./parts { Cover, Part }
 
@@ -18,7 +17,7 @@ test "the ledger splits a shortfall between the thread and the neighbors" {
 
 test "there's nothing to say against the crisscross" {
   part = part_with(each(Cover.pump, Cover.gearbox, Cover.axle), 2, :rusty)
-  expect all_findings(crisscross.assemble(part).joint).is_empty()
+  expect all_findings(model_job(part).joint).is_empty()
 }
 
 test "a dirty thread is blamed, and nothing else" {
@@ -60,7 +59,7 @@ test "a cover that seals above the specified torque still gets a finding" {
 }
 
 test "a leak always gets a finding" (cover: Cover, threads: List<Thread>, steps: List<Step>) {
-  finished = crisscross.assemble(any_job(cover, threads, []).part)
+  finished = model_job(any_job(cover, threads, []).part)
   joint = any_job(cover, threads, finished.steps + steps).joint
   expect seal.is_sealed(joint) or not findings(joint, :why_it_leaks).is_empty()
 }

@@ -38,6 +38,9 @@ pub fn assembled(part: Part, steps: [Step]) -> Assembly {
   assembly.from_record(part, steps) else panic("a step names a bolt that the cover lacks")
 }
 
+// The page's own gradual crisscross on this part, as the debrief shows it.
+pub fn model_job(part: Part) -> Assembly { instruction.by_the_book(part.cover).carry_out(part) }
+
 // Makes a job out of generated values, by wrapping each step round to a bolt that's there.
 pub fn any_job(cover: Cover, threads: [Thread], steps: [Step]) -> Assembly {
   part = Part { cover, threads: List.filled_by(cover.bolt_count, i => threads.get(i) else :clean) }

@@ -44,7 +44,7 @@ pub fn once_round(cover: Cover) -> Instruction {
   Instruction { cover, is_brushed: false, passes: [pass] }
 }
 
-// The page's gradual crisscross.
+// The gradual crisscross with brushing, which is the debrief's model and the audit's last resort.
 pub fn by_the_book(cover: Cover) -> Instruction {
   passes = crisscross.passes.map(pass => Pass { torque: pass.torque, order: :crisscross })
   Instruction { cover, is_brushed: true, passes }

@@ -1,5 +1,5 @@
 import ./by_hand { pump_order }
-import ./helpers { any_job, brush, passes }
+import ./helpers { any_job, brush, gradual_pulls, passes }
 import ./parts { Thread }
 
 test "brushing takes just the dirty bolts, in rising order, and each pass has its own order" {
@@ -31,10 +31,13 @@ test "an instruction has from one to ten passes" {
     == [false, true, true, false]
 }
 
-test "the instruction by the book is the debrief's gradual crisscross" (
+test "the instruction by the book brushes the dirty threads, and then makes the coach's pulls" (
   cover: Cover,
   threads: List<Thread>,
 ) {
   part = any_job(cover, threads, []).part
-  expect by_the_book(cover).carry_out(part) == crisscross.assemble(part)
+  numbers = List.filled_by(cover.bolt_count, i => i + 1)
+  brushing = numbers.filter(number => part.threads[number - 1] != :clean).map(brush)
+  expect by_the_book(cover).carry_out(part).steps == brushing + gradual_pulls(cover)
+  expect crisscross.pulls(cover).map(pull => pull.step()) == gradual_pulls(cover)
 }

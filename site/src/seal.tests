@@ -1,6 +1,5 @@
 import ./by_hand { gearbox_order, gradually }
-import ./crisscross
-import ./helpers { any_job, clean_part, inspect, joint_after, part_with, passes, pull }
+import ./helpers { any_job, clean_part, inspect, joint_after, model_job, part_with, passes, pull }
 import ./joint { Step }
 import ./parts { Cover, Thread, Torque }
 
@@ -32,7 +31,7 @@ test "README.md's rules, worked by hand, give the same forces and verdict after 
   steps: List<Step>,
 ) {
   // Generated steps alone hardly ever seal, so they're also tried on a finished cover.
-  finished = crisscross.assemble(any_job(cover, threads, []).part).steps
+  finished = model_job(any_job(cover, threads, []).part).steps
   start = if each(false, true) { finished } else { List<Step>() }
   job = any_job(cover, threads, start + steps)
   joints = job.replay()

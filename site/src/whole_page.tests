@@ -2,8 +2,7 @@
 import random
 import test_tabs { BrowserTab, css, open_tab, wait }
 import ./by_hand { crisscross_order, rounded_kn }
-import ./crisscross
-import ./helpers { any_job }
+import ./helpers { any_job, model_job }
 import ./joint { Step }
 import ./page_helpers { look_away, open_bench, run_leak_test, start_leak_test }
 import ./parts { Cover, Part, Position, Torque }
@@ -81,7 +80,7 @@ test "the bench, the leak test and a shared debrief all agree with README.md's r
 
   // Every thread has been seen, so that the magnifier adds no steps of its own.
   var steps = List.filled_by(cover.bolt_count, bolt => Step { bolt, act: :inspect })
-  if way != :from_loose { steps.extend(crisscross.assemble(part).steps) }
+  if way != :from_loose { steps.extend(model_job(part).steps) }
   var deeds = session(seed, if way == :made_good { 24 } else { 40 })
   if way == :made_good {
     for _ in 0..3 {
