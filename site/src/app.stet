@@ -7,7 +7,7 @@ import widgets/tabs
 import widgets/toasts
 import ./audit_screen { AuditScreen }
 import ./bench
-import ./debrief { Debrief, UnreadableRecord }
+import ./debrief { Debrief }
 import ./help { Help }
 import ./instruction_text
 import ./keys
@@ -36,7 +36,7 @@ view Page() {
     } else if instruction_text.read(@record) is some(addressed) {
       <AuditScreen addressed={addressed}/>
     } else {
-      <UnreadableRecord/>
+      <UnreadableLink/>
     }
     <dialog.ConfirmDialog/>
     <toasts.ToastList/>
@@ -84,5 +84,14 @@ view Bench() {
       <div class="bench"><Stage/><Toolbox/></div>
     </tabs.Panel>
     <Logbook/>
+  </main>
+}
+
+// The address is neither a debrief's nor an audit's.
+view UnreadableLink() {
+  <main class="empty">
+    <h2>"This link's record can't be read"</h2>
+    <p>"Part of the address may have been cut off or changed."</p>
+    <a class="button primary" href="#">"Go to the bench"</a>
   </main>
 }

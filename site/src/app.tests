@@ -1,7 +1,14 @@
-import test_tabs { css }
+import test_tabs { css, open_tab }
 import ./page_helpers { open_bench }
 
 with test_tabs
+
+test "a damaged link says so, and leads to the bench" {
+  tab = open_tab("/#pump.ccgccc.1x24-2x")
+  expect tab.is_visible("This link's record can't be read")
+  tab.click("Go to the bench")
+  expect tab.is_visible("Work order")
+}
 
 test "the bench and a debrief fit a phone, with the two replays still side by side" {
   tab = open_bench("axle.cccccccccccc.1x24")

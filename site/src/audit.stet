@@ -37,14 +37,14 @@ fn clean_part(cover: Cover) -> Part {
 }
 
 pub fn Audit.is_approved(self) -> Bool {
-  claim result == is_safe(@instruction)
+  claim result == seals_every_part(@instruction)
 
   seal.is_sealed(@clean.joint) and @delivered.all(job => seal.is_sealed(job.joint))
 }
 
 // The same verdict, for less work, since it stops at the first part that leaks.
 pub fn would_approve(instruction: Instruction) -> Bool {
-  claim result == is_safe(instruction)
+  claim result == seals_every_part(instruction)
 
   every_part = deliveries.all(instruction.cover) + [clean_part(instruction.cover)]
   for i, part in every_part {
@@ -128,7 +128,8 @@ fn loss_on(joint: Joint) -> Int {
 }
 
 // Whoever follows the instruction on the bench gets a sealed cover, on a clean part or a dealt one.
-pub spec fn is_safe(instruction: Instruction) -> Bool {
+// It says nothing of damage to the gasket.
+pub spec fn seals_every_part(instruction: Instruction) -> Bool {
   every job: Assembly {
     if is_tried(job, instruction) { seal.is_sealed(job.joint) }
   }

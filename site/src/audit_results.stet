@@ -72,10 +72,7 @@ view TriedPart(name: Str, job: Assembly, ...article) {
       <ResultBadge is_sealed={seal.is_sealed(job.joint)}/>
     </header>
     <p>{name_dirt(job.part)}</p>
-    <p>
-      "Its weakest spot has {kilonewtons(seal.weakest_force(job.joint))} kN, "
-      "{seal.name_spot(job.part.cover, seal.weakest_spot(job.joint))}."
-    </p>
+    <p>"Its weakest spot has {seal.describe_weakest_spot(job.joint)}."</p>
     <a href="#{@record}" on.click={way_back.leave_audit_for(@record)}>"Debrief the {name}"</a>
   </article>
 }

@@ -24,7 +24,7 @@ pub view AuditScreen(addressed: Instruction) {
 
   // Another audit's link may be pasted in, or come back from the history. Typing only ever replaces
   // the address, and the fields are then left as they were typed.
-  task follow_the_address {
+  task refill_the_fields {
     restart on addressed
 
     if router.arrival != :replaced { @draft = Draft(addressed) }

@@ -22,8 +22,7 @@ pub view Debrief(job: Assembly, is_known_whole: Bool) {
         <h2 tabindex="-1" autofocus>{headline(job)}</h2>
         <p>
           "The gasket needs {kilonewtons(seal.sealing_force)} kN all the way round. "
-          "Its weakest spot had {kilonewtons(seal.weakest_force(job.joint))} kN, "
-          "{seal.name_spot(job.part.cover, seal.weakest_spot(job.joint))}. "
+          "Its weakest spot had {seal.describe_weakest_spot(job.joint)}. "
           "Beside your replay is the same part, brushed and tightened by the book."
         </p>
       </hgroup>
@@ -51,12 +50,4 @@ fn headline(job: Assembly) -> Text {
   } else {
     "After {clicks}, {cover} leaks"
   }
-}
-
-pub view UnreadableRecord() {
-  <main class="empty">
-    <h2>"This link's record can't be read"</h2>
-    <p>"Part of the address may have been cut off or changed."</p>
-    <a class="button primary" href="#">"Go to the bench"</a>
-  </main>
 }

@@ -88,13 +88,6 @@ test "another record in the address starts its own replay" {
   expect counter(tab) == "Step 0 of 30"
 }
 
-test "a damaged link says so, and leads to the bench" {
-  tab = open_tab("/#pump.ccgccc.1x24-2x")
-  expect tab.is_visible("This link's record can't be read")
-  tab.click("Go to the bench")
-  expect tab.is_visible("Work order")
-}
-
 test "a sealed cover's link doesn't open as a leak when its last pass is cut off" {
   tab = open_bench("pump.cccccc.{written_passes(pump_order, [8, 16, 24, 24])}")
   test_and_debrief(tab)

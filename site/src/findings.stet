@@ -1,35 +1,14 @@
 // What went wrong with a joint, and where each bolt's force went.
 import ./gasket
-import ./joint { Bolt, Joint }
-import ./parts { Thread, specified_torque }
+import ./joint { Joint }
+import ./parts { specified_torque }
 import ./seal
-import ./units { kilonewtons, lost_kilonewtons }
+import ./units { kilonewtons, listed, lost_kilonewtons }
 
 // A bolt can lose this much to its neighbors and still do its job.
 const tolerable_relaxation = 2000
 
-// What a click stands for on a clean thread, and how much of that isn't there.
-pub data Ledger { promised: Int, absorbed: Int, relaxed: Int, actual: Int }
-
-pub fn ledger(bolt: Bolt) -> Ledger {
-  claim result.actual == bolt.force and result.absorbed >= 0 and result.relaxed >= 0
-  claim result.promised == result.absorbed + result.relaxed + result.actual
-  claim result.promised == 625 * bolt.clicked_at
-
-  // A thread is blamed exactly when it's dirty and its bolt has been pulled.
-  claim (result.absorbed > 0) == (bolt.thread != :clean and bolt.clicked_at > 0)
-
-  promised = Thread.clean.force_at(bolt.clicked_at)
-  reached = bolt.thread.force_at(bolt.clicked_at)
-  Ledger {
-    promised,
-    absorbed: promised - reached,
-    relaxed: reached - bolt.force,
-    actual: bolt.force,
-  }
-}
-
-pub table Cause | title: Str              | remedy: Str {
+pub table Cause | title: Str              | tip: Str {
   missed        | "Left loose"            | "Go by a numbered order, so that no bolt is missed."
   pinched       | "Pinched gasket"        | "Cross from side to side, and raise the torque in steps."
   crushed       | "Crushed gasket"        | "More torque isn't more seal. Keep to the work order."
@@ -45,10 +24,10 @@ pub fn Cause.affects(self, joint: Joint, position: Int) -> Bool {
     :missed => not bolt.is_tightened()
     :pinched => joint.damage[position].pinched > 0
     :crushed => joint.damage[position].crushed > 0
-    :dirty => ledger(bolt).absorbed > 0
+    :dirty => bolt.ledger().absorbed > 0
     :low => 0 < bolt.clicked_at < specified_torque
     :high => bolt.clicked_at > specified_torque
-    :relaxed => ledger(bolt).relaxed > tolerable_relaxation
+    :relaxed => bolt.ledger().relaxed > tolerable_relaxation
   }
 }
 
@@ -207,11 +186,11 @@ fn explain(cause: Cause, joint: Joint, positions: [Int]) -> Text {
     :crushed => "Over {kilonewtons(gasket.crushing_force)} kN flattened the gasket at {bolts}. "
       + "That took {worst(positions.map(i => joint.damage[i].crushed))} from the seal for good."
     :dirty => "The wrench clicked as usual at {bolts}, but friction absorbed "
-      + "{worst(positions.map(i => ledger(joint.bolts[i]).absorbed))} of the clamping force."
+      + "{worst(positions.map(i => joint.bolts[i].ledger().absorbed))} of the clamping force."
     :low => "The wrench stopped short of {specified_torque} N·m in the last tightening of {bolts}."
     :high => "The wrench was set above {specified_torque} N·m at {bolts}."
     :relaxed => "After the click, {bolts} lost "
-      + "{worst(positions.map(i => ledger(joint.bolts[i]).relaxed))} as the bolts nearby were pulled."
+      + "{worst(positions.map(i => joint.bolts[i].ledger().relaxed))} as the bolts nearby were pulled."
   }
 }
 
@@ -221,7 +200,6 @@ fn worst(losses: [Int]) -> Text {
 }
 
 fn name_bolts(positions: [Int]) -> Text {
-  var numbers = positions.map(position => "{position + 1}")
-  last = numbers.pop() else panic("a finding is about at least one bolt")
-  if numbers.is_empty() { "bolt {last}" } else { "bolts {numbers.join(", ")} and {last}" }
+  numbers = listed(positions.map(position => "{position + 1}"))
+  if positions.size == 1 { "bolt {numbers}" } else { "bolts {numbers}" }
 }

@@ -1,19 +1,13 @@
 import ./by_hand { gradually, pump_order }
 import ./helpers { any_job, clean_part, inspect, joint_after, model_job, part_with, passes, pull }
 import ./joint { Step }
-import ./parts { Cover, Part }
+import ./parts { Cover, Part, Thread }
 
 fn all_findings(joint: Joint) -> List<Finding> {
   findings(joint, :why_it_leaks) + findings(joint, :the_rest)
 }
 
 fn details(joint: Joint) -> List<Text> { all_findings(joint).map(finding => finding.detail) }
-
-test "the ledger splits a shortfall between the thread and the neighbors" {
-  joint = joint_after(part_with(:pump, 1, :rusty), [pull(1, 24), pull(2, 24)])
-  expect ledger(joint.bolts[0])
-    == Ledger { promised: 15_000, absorbed: 7200, relaxed: 3000, actual: 4800 }
-}
 
 test "there's nothing to say against the crisscross" {
   part = part_with(each(Cover.pump, Cover.gearbox, Cover.axle), 2, :rusty)

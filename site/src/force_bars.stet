@@ -1,5 +1,4 @@
 // A bar for each bolt, as long as the force that its click promised, split by where that went.
-import ./findings
 import ./joint { Joint }
 import ./units { kilonewtons }
 
@@ -8,7 +7,7 @@ pub view ForceBars(joint: Joint, scale: Int) {
   <div class="bars">
     <ol aria-label="The force in each bolt, in kN">
       for position, bolt in joint.bolts key position {
-        ledger = findings.ledger(bolt)
+        ledger = bolt.ledger()
         <li>
           <b>"{position + 1}"</b>
           <span class="track">

@@ -16,8 +16,8 @@ pub view Help(on.close) {
     <ul>
       <li>
         <strong>"Threads take their share. "</strong>
-        "At {specified_torque} N·m, a clean bolt clamps with {clamp(:clean)}, a gritty one with "
-        "{clamp(:gritty)} and a rusty one with {clamp(:rusty)}. They all click."
+        "At {specified_torque} N·m, a clean bolt clamps with {name_force(:clean)}, a gritty one with "
+        "{name_force(:gritty)} and a rusty one with {name_force(:rusty)}. They all click."
       </li>
       <li>
         <strong>"Bolts share a gasket. "</strong>
@@ -61,4 +61,4 @@ pub view Help(on.close) {
   </dialog.Dialog>
 }
 
-fn clamp(thread: Thread) -> Text { "{kilonewtons(thread.force_at(specified_torque))} kN" }
+fn name_force(thread: Thread) -> Text { "{kilonewtons(thread.force_at(specified_torque))} kN" }

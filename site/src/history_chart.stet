@@ -1,5 +1,4 @@
 // The force in every bolt, step by step. Each pull is a rise, and each neighbor's pull is a fall.
-import ./findings
 import ./parts
 import ./playback { Frame }
 
@@ -16,7 +15,7 @@ pub table Shape | view_box: Str | right: F64 | floor: F64 {
 pub data Scale { steps: Int, force: Int, shape: Shape } where steps > 0 and force > 0
 
 pub fn scale_for(yours: [Frame], model: [Frame], shape: Shape) -> Scale {
-  promises = yours.flat_map(frame => frame.joint.bolts.map(bolt => findings.ledger(bolt).promised))
+  promises = yours.flat_map(frame => frame.joint.bolts.map(bolt => bolt.ledger().promised))
   Scale {
     steps: max(yours.size, model.size) - 1,
     force: max(parts.specified_force, promises.max() else 0),

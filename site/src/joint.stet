@@ -26,6 +26,22 @@ pub fn Bolt.is_tightened(self) -> Bool { @clicked_at > 0 }
 // The head turns one degree for each 100 N.
 pub fn Bolt.degrees_turned(self) -> Int { @wound / 100 }
 
+// What a click stands for on a clean thread, and how much of that isn't there.
+pub data Ledger { promised: Int, absorbed: Int, relaxed: Int, actual: Int }
+
+pub fn Bolt.ledger(self) -> Ledger {
+  claim result.actual == @force and result.absorbed >= 0 and result.relaxed >= 0
+  claim result.promised == result.absorbed + result.relaxed + result.actual
+  claim result.promised == 625 * @clicked_at
+
+  // A thread is blamed exactly when it's dirty and its bolt has been pulled.
+  claim (result.absorbed > 0) == (@thread != :clean and @clicked_at > 0)
+
+  promised = Thread.clean.force_at(@clicked_at)
+  reached = @thread.force_at(@clicked_at)
+  Ledger { promised, absorbed: promised - reached, relaxed: reached - @force, actual: @force }
+}
+
 pub type Joint {
   pub readonly cover: Cover,
   pub readonly bolts: List<Bolt>,

@@ -42,3 +42,9 @@ test "taking a bolt out releases it and no other" {
   expect gearbox_forces([pull(2, 24), pull(1, 24), inspect(1)])[..2] == [0, 11_700]
   expect gearbox_forces([pull(2, 24), pull(1, 24), brush(2)])[..2] == [15_000, 0]
 }
+
+test "the ledger splits a shortfall between the thread and the neighbors" {
+  joint = joint_after(part_with(:pump, 1, :rusty), [pull(1, 24), pull(2, 24)])
+  expect joint.bolts[0].ledger()
+    == Ledger { promised: 15_000, absorbed: 7200, relaxed: 3000, actual: 4800 }
+}

@@ -33,7 +33,7 @@ view FindingList(title: Str, found: List<Finding>) {
       <li>
         <h4>{finding.cause.title}</h4>
         <p class="detail">{finding.detail}</p>
-        <p class="good">{finding.cause.remedy}</p>
+        <p class="good">{finding.cause.tip}</p>
       </li>
     }
   </ul>

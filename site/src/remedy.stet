@@ -1,5 +1,5 @@
 // The least change that gets an instruction approved.
-import ./audit { Audit, is_safe }
+import ./audit { Audit, seals_every_part }
 import ./instruction { Instruction, Pass, most_passes }
 import ./units
 
@@ -11,11 +11,11 @@ pub data Remedy { mix: Mix?, instruction: Instruction }
 
 pub fn for_audit(found: Audit) -> Remedy? {
   spec given = found.instruction
-  claim (result is none) == is_safe(given)
+  claim (result is none) == seals_every_part(given)
 
   // Whatever is offered will be approved, and is for the same cover.
   claim if result is some(offer) {
-    is_safe(offer.instruction) and offer.instruction.cover == given.cover
+    seals_every_part(offer.instruction) and offer.instruction.cover == given.cover
   }
 
   // It's just what its mix makes of the instruction, and no better mix works.
@@ -49,7 +49,7 @@ pub fn for_audit(found: Audit) -> Remedy? {
 }
 
 spec fn works(mix: Mix, given: Instruction) -> Bool {
-  mix.fits(given) and is_safe(mix.applied_to(given))
+  mix.fits(given) and seals_every_part(mix.applied_to(given))
 }
 
 fn mixes_from_the_best() -> List<Mix> {

@@ -2,6 +2,7 @@
 import ./gasket { Damage }
 import ./joint { Joint }
 import ./parts { Cover }
+import ./units { kilonewtons }
 
 // The gasket holds the test pressure wherever it's pressed with at least this force.
 pub const sealing_force = 12_000
@@ -67,6 +68,11 @@ pub fn name_spot(cover: Cover, spot: Int) -> Text {
   position = spot / 2
   if spot % 2 == 0 { return "under bolt {position + 1}" }
   "between bolts {position + 1} and {cover.next(position) + 1}"
+}
+
+// Its force and its place, as in "13.8 kN, between bolts 1 and 2".
+pub fn describe_weakest_spot(joint: Joint) -> Text {
+  "{kilonewtons(weakest_force(joint))} kN, {name_spot(joint.cover, weakest_spot(joint))}"
 }
 
 // The pressure that a spot holds before it starts to bubble, up to that of the test.
