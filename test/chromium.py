@@ -7,7 +7,7 @@ def wrapped(bare):
     return f"{len(bare)}-{zlib.crc32(bare.encode())}.{bare}"
 
 
-def take_turn(is_alone=False):
+def take_turn(is_alone):
     """The scripts run side by side, but one that measures time needs the machine. A turn lasts until its script ends."""
     fcntl.flock(os.open(__file__, os.O_RDONLY), fcntl.LOCK_EX if is_alone else fcntl.LOCK_SH)
 
@@ -79,9 +79,9 @@ def expect(found, wanted):
     assert found == wanted, f"found {found}, and not {wanted}"
 
 
-def run_checks(checks):
+def run_checks(checks, is_alone=False):
     """Gives each check the browser, and exits with 1 if any fails."""
-    take_turn()
+    take_turn(is_alone)
     is_good = True
     with open_browser() as browser:
         for check in checks:

@@ -1,10 +1,11 @@
 #!/usr/bin/env python3
 """Checks that the debrief's bars and keys can be read in forced colors and in print."""
-import base64, json, random, re, sys, zlib
+import json, random, sys
 
 sys.dont_write_bytecode = True
 from chromium import expect, run_checks
-from screens import ONCE_ROUND, open_at_the_end, use_colors
+from printout import print_to_pdf
+from screens import BOLT_COUNTS, ONCE_ROUND, open_at_the_end, use_colors
 
 SHARES = ["actual", "relaxed", "absorbed"]
 
@@ -52,24 +53,9 @@ def in_forced_colors(browser):
         expect([[spot in mark for spot in spots] for mark in marks], [[True, False], [False, True]])
 
 
-def painted(pdf):
-    """A PDF's filled rectangles, as (color, width, height), and the colors of its text."""
-    rectangles, inks = [], set()
-    for stream in re.findall(rb"FlateDecode[^>]*>> stream\n(.*?)\nendstream", pdf, re.S):
-        color = None
-        for line in zlib.decompress(stream).decode("latin1").replace(" re\nf\n", " re f\n").split("\n"):
-            if match := re.search(r"([\d.]+) ([\d.]+) ([\d.]+) rg$", line):
-                color = f"rgb({', '.join(str(round(255 * float(part))) for part in match.groups())})"
-            elif line == "BT":
-                inks.add(color)
-            elif match := re.fullmatch(r"\S+ \S+ ([\d.]+) ([\d.]+) re f", line):
-                rectangles.append((color, *map(float, match.groups())))
-    return rectangles, inks
-
-
 def check_printed(browser, has_backgrounds):
     tab = open_at_the_end(browser, ONCE_ROUND)
-    rectangles, inks = painted(base64.b64decode(tab.call("Page.printToPDF", printBackground=has_backgrounds)["data"]))
+    rectangles, inks = print_to_pdf(tab, has_backgrounds).paints()
     use_colors(tab, forced=False, media="print")
     colors = [style_of(tab, f".track .{share}", "backgroundColor") for share in SHARES]
     keys = {color for color, width, height in rectangles if width < 12 and height < 12}
@@ -103,7 +89,7 @@ WORDLESS = """[...document.querySelectorAll("main :not(svg, svg *, input)")].fla
 
 def nothing_on_any_debrief_loses_its_color(browser):
     rng = random.Random(0)
-    for cover, count in [("pump", 6), ("gearbox", 8), ("axle", 12)]:
+    for cover, count in BOLT_COUNTS.items():
         pulls = [f"{rng.randint(1, count)}x{rng.randint(4, 40)}" for _ in range(20)]
         tab = open_at_the_end(browser, f"{cover}.{''.join(rng.choices('ccgr', k=count))}.{'-'.join(pulls)}")
         ordinary = [[name, paint] for name, paint, _ in tab.run(WORDLESS)]

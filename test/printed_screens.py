@@ -5,9 +5,8 @@ import collections, random, sys
 sys.dont_write_bytecode = True
 from chromium import run_checks, wrapped
 from printout import print_both_ways
-from screens import enter, open_at_the_end, open_audit, open_bench, open_link, run_leak_test, use_colors
+from screens import BOLT_COUNTS, enter, open_at_the_end, open_audit, open_bench, open_link, run_leak_test, use_colors
 
-COVERS = {"pump": 6, "gearbox": 8, "axle": 12}
 PAPER_INCHES = [(8.5, 11), (11, 8.5), (8.27, 11.69), (11.69, 8.27)]
 MARGIN_INCHES = 0.4
 SCREENS = [(1280, 900), (390, 800)]
@@ -64,7 +63,7 @@ def check(tab, paper=None, screen=None, theme=None):
 
 
 def drawn_job(steps):
-    cover, count = rng.choice(list(COVERS.items()))
+    cover, count = rng.choice(list(BOLT_COUNTS.items()))
     acts = [rng.choice(["i{}", "b{}"] + [f"{{}}x{rng.randint(4, 40)}"] * 8) for _ in range(steps)]
     return f"{cover}.{''.join(rng.choices('ccgr', k=count))}." + "-".join(act.format(rng.randint(1, count)) for act in acts)
 
@@ -114,7 +113,7 @@ def a_sheet_that_ends_among_the_faults(browser):
 
 def audits(browser):
     torques = [rng.randint(4, 40) for _ in range(rng.randint(1, 10))]
-    tab = open_audit(browser, rng.choice(list(COVERS)), "unbrushed", rng.choice(["circle", "crisscross"]), torques)
+    tab = open_audit(browser, rng.choice(list(BOLT_COUNTS)), "unbrushed", rng.choice(["circle", "crisscross"]), torques)
     check(tab)
     enter(tab, "Torque of pass 1", 77)
     enter(tab, "Order of pass 1", "typed")

@@ -1,4 +1,4 @@
-"""Prints a tab to a PDF, and finds out which of its letters can be read.
+"""Prints a tab to a PDF, and finds out what it paints and which of its letters can be read.
 
 The PDF says where each letter is, and Chromium's PDF viewer shows how it comes out.
 """
@@ -26,6 +26,7 @@ class Pdf:
     """Reads just what Chromium writes."""
 
     def __init__(self, data):
+        self.data = data
         self.objects = dict(re.findall(r"(\d+) 0 obj\n(.*?)\nendobj", data.decode("latin1"), re.S))
         self.sheets = [it for it in self.objects.values() if it.startswith("<</Type /Page\n")]
         self.width, self.height = map(float, re.search(r"/MediaBox \[0 0 (\S+) (\S+)\]", self.sheets[0]).groups())
@@ -78,6 +79,25 @@ class Pdf:
                             yield Letter(text, number, x, pen[5], width * points, points)
                             x += width * points
 
+    def paints(self):
+        """Its filled rectangles, as (color, width, height), and the colors of its text."""
+        rectangles, inks = [], set()
+        for sheet in self.sheets:
+            color = None
+            for line in self.stream(sheet, "Contents").replace(" re\nf\n", " re f\n").splitlines():
+                match line.split():
+                    case [*_, red, green, blue, "rg"]:
+                        color = f"rgb({', '.join(str(round(255 * float(part))) for part in [red, green, blue])})"
+                    case ["BT"]:
+                        inks.add(color)
+                    case [_, _, width, height, "re", "f"]:
+                        rectangles.append((color, float(width), float(height)))
+        return rectangles, inks
+
+
+def print_to_pdf(tab, has_backgrounds, **paper):
+    return Pdf(base64.b64decode(tab.call("Page.printToPDF", printBackground=has_backgrounds, **paper)["data"]))
+
 
 def within(frame, matrix):
     (a, b, c, d, e, f), (p, q, r, s, x, y) = frame, map(float, matrix)
@@ -108,7 +128,7 @@ CONTRASTS = """async (picture, sheetCount, sheetWidth, boxes) => {
 }"""
 
 
-def contrasts(browser, data, pdf, letters):
+def contrasts(browser, pdf, letters):
     boxes = [
         [it.sheet] + [max(1, round(PIXELS_A_POINT * length)) for length in
                       [it.x, pdf.height - it.y - 0.8 * it.size, it.width, it.size]]
@@ -118,7 +138,7 @@ def contrasts(browser, data, pdf, letters):
     width, height = round(PIXELS_A_POINT * pdf.width) + 80, (round(PIXELS_A_POINT * pdf.height) + 40) * len(pdf.sheets)
     viewer.resize(width, height)
     with tempfile.NamedTemporaryFile(suffix=".pdf") as file:
-        file.write(data)
+        file.write(pdf.data)
         file.flush()
         viewer.call("Page.navigate", url=f"file://{file.name}#toolbar=0&zoom={ZOOM_PERCENT}")
         viewer.wait_for("document.readyState == 'complete'")
@@ -146,8 +166,7 @@ class Printout:
     """
 
     def __init__(self, tab, has_backgrounds, marks=(), **paper):
-        data = base64.b64decode(tab.call("Page.printToPDF", printBackground=has_backgrounds, **paper)["data"])
-        pdf = Pdf(data)
+        pdf = print_to_pdf(tab, has_backgrounds, **paper)
         letters = [it._replace(text=part) for it in pdf.letters() for part in squeezed(it.text)]
         for name, text, right, up in marks:
             start = letters["".join(it.text for it in letters).index(squeezed(text))]
@@ -155,7 +174,7 @@ class Printout:
 
         self.name = "with backgrounds" if has_backgrounds else "without backgrounds"
         self.readable = self.unreadable = ""
-        for letter, contrast in zip(letters, contrasts(tab.browser, data, pdf, letters), strict=True):
+        for letter, contrast in zip(letters, contrasts(tab.browser, pdf, letters), strict=True):
             is_readable = contrast >= LEAST_CONTRAST and letter.size >= LEAST_POINTS
             self.readable += letter.text if is_readable else " "
             self.unreadable += " " if is_readable else letter.text

@@ -1,6 +1,7 @@
 """Opens the screens whose colors the scripts check, with nothing moving on them."""
 from chromium import Tab, wrapped
 
+BOLT_COUNTS = {"pump": 6, "gearbox": 8, "axle": 12}
 ONCE_ROUND = "gearbox.cgccrccc." + "-".join(f"{bolt}x24" for bolt in range(1, 9))
 
 
@@ -32,8 +33,12 @@ def open_at_the_end(browser, record):
     return tab
 
 
-def open_audit(browser, cover, brushing, order, torques):
-    return open_link(browser, wrapped(f"audit.{cover}.{brushing}." + "-".join(f"{torque}_{order}" for torque in torques)))
+def audit_link(cover, brushing, order, torques):
+    return wrapped(f"audit.{cover}.{brushing}." + "-".join(f"{torque}_{order}" for torque in torques))
+
+
+def open_audit(browser, *instruction):
+    return open_link(browser, audit_link(*instruction))
 
 
 def open_bench(browser, record):
