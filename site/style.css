@@ -12,12 +12,20 @@
   --dirt: #8a5226;
   --pull-time: 0.4s;
 
-  /* These change on paper, so use them for text and what's behind it. The ones above don't. */
+  /* These change on paper, and no other color does. Use them for text and what's behind it. */
   --ground: var(--night);
   --panel: #17202a;
   --amber-text: var(--amber);
   --good-text: var(--good);
   --bad-text: var(--bad);
+  --advice-text: #b8f5df;
+  --advice-ground: #11382d;
+  --pull-ground: var(--line);
+  --lens-ground: radial-gradient(#33404e, var(--night));
+  --bar-number: #9db9d8;
+  --cast-number: #27313c;
+  --followed-line: var(--amber);
+  --other-line: #8fc4ff4d;
 
   background: var(--ground);
 }
@@ -72,6 +80,18 @@ svg text { text-anchor: middle; dominant-baseline: central; font-variant-numeric
     --amber-text: #8a5a00;
     --good-text: #0b6b4d;
     --bad-text: #b3261e;
+    --advice-text: var(--good-text);
+    --advice-ground: #dcf5eb;
+    --pull-ground: var(--ground);
+    --lens-ground: var(--ground);
+    --bar-number: #3d5f85;
+
+    /* The leak test's water dims the numbers on the cover. */
+    --cast-number: #000;
+
+    /* A chart's pale lines would be lost on white. */
+    --followed-line: #c27c00;
+    --other-line: #3b82d959;
   }
 
   /* An open dialog is printed in place of the page, whose text would still be in a PDF. */

@@ -4,7 +4,7 @@
 .dome-shadow { fill: #1c242d55; filter: blur(4px) }
 .dome { stroke: #6b7682; stroke-width: 1.5 }
 .rib { fill: #dbe1e7; stroke: #7f8a96; stroke-width: 1.2; stroke-linejoin: round }
-.stamp { fill: #27313c; font-size: 27px; font-weight: 700 }
+.stamp { fill: var(--cast-number); font-size: 27px; font-weight: 700 }
 .washer { fill: #c9d0d7; stroke: #5d6874; stroke-width: 1.5 }
 
 .head {
@@ -18,8 +18,3 @@
 .vial { fill: #a9d94a; stroke: #27313c; stroke-width: 6 }
 .bubble { fill: #f6ffdc; stroke: #5f8a17; stroke-width: 1.5; transition: var(--pull-time) ease-in-out }
 .sight { fill: none; stroke: #27313c; stroke-width: 1.5 }
-
-/* The leak test's water dims these. */
-@media print {
-  .stamp { fill: #000 }
-}

@@ -11,7 +11,7 @@ li {
   text-align: right;
 }
 
-b { color: #9db9d8 }
+b { color: var(--bar-number) }
 .track { display: flex; height: 0.95rem; overflow: hidden; border-radius: 0.2rem; background: var(--ground) }
 .track i { transition: width var(--pull-time) ease-in-out }
 
@@ -36,8 +36,4 @@ p {
 @media (forced-colors: active), print {
   .track, p i { outline: 1px solid CanvasText }
   .relaxed { background-color: var(--night) }
-}
-
-@media print {
-  b { color: #3d5f85 }
 }

@@ -8,7 +8,7 @@
   aspect-ratio: 600 / 220;
   overflow: hidden;
   border-radius: 0.7rem;
-  background: radial-gradient(#33404e, #0e141b);
+  background: var(--lens-ground);
 
   p { padding: 1rem; text-align: center }
 }
@@ -23,8 +23,4 @@
 
   p { margin: 0 }
   button { flex: none }
-}
-
-@media print {
-  .lens { background: var(--ground) }
 }

@@ -14,7 +14,7 @@
 }
 
 li { margin: 0; padding: 0.05rem 0.4rem; border: 1px solid var(--line); border-radius: 0.3rem }
-.pull { background: var(--line) }
+.pull { background: var(--pull-ground) }
 b { color: var(--foreground) }
 
 /* Paper has the whole record. On the way back from it, scroll anchoring would move the record from
@@ -23,5 +23,4 @@ b { color: var(--foreground) }
 
 @media print {
   .scroller { display: contents; overflow-anchor: none; transition: none }
-  .pull { background: var(--ground) }
 }

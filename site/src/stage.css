@@ -23,8 +23,8 @@ label { flex: none }
   margin: 0.2rem 0 0;
   padding: 0.3rem 0.7rem;
   border-radius: 0.5rem;
-  background: #11382d;
-  color: #b8f5df;
+  background: var(--advice-ground);
+  color: var(--advice-text);
   font-weight: 600;
 }
 
@@ -95,8 +95,4 @@ label { flex: none }
   .commentary { flex-basis: 100%; order: 1; font-size: 0.9rem; text-align: center }
   .key:not(.is-on) { display: none }
   .advice { box-sizing: content-box; width: calc(100% - 1.4rem); min-height: 2lh }
-}
-
-@media print {
-  .advice { background: #dcf5eb; color: var(--good-text) }
 }

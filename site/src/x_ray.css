@@ -59,15 +59,21 @@
   .dirty::before { content: "●"; color: var(--dirt) }
 }
 
+/* A mark that's too pale for the page brings the drawing's dark ground, if --needs-ground is 1. */
+.legend li::before {
+  padding-inline: calc(0.25em * var(--needs-ground, 0));
+  border-radius: 0.2rem;
+  background: color-mix(in srgb, var(--night) calc(100% * var(--needs-ground, 0)), transparent);
+}
+
 /* The page may then be white, as this mark is. */
-@media (forced-colors: active), print {
-  .legend .scarred::before { padding-inline: 0.25em; border-radius: 0.2rem; background: var(--night) }
+@media (forced-colors: active) {
+  .legend .scarred { --needs-ground: 1 }
 }
 
 @media print {
+  .legend :is(.holds, .open, .scarred) { --needs-ground: 1 }
+
   /* A sheet on its side has the smallest dials. */
   .position, .change { font-size: 24px }
-
-  /* These are too pale for paper, so they bring the drawing's dark ground. */
-  .legend :is(.holds, .open)::before { padding-inline: 0.25em; border-radius: 0.2rem; background: var(--night) }
 }
